@@ -1,0 +1,65 @@
+// The partitions of a number, as the old module lists them.
+//
+// Nothing can be proved about the C code, so its listing is checked here. If each item is a
+// partition of the number, each sorts below the one listed before it, and there are as many as
+// there should be, then the listing has every partition once.
+import big
+import ./legacy { Legacy }
+import ./partition { Degree, Part, Partition }
+
+pub data WrongListing { degree: Degree }
+
+pub WrongListing is Shown {
+  fn text(self) -> LogLine {
+    "the old module's listing of the partitions of {@degree} is wrong"
+  }
+}
+
+// Passes on each partition as it's found, so a listing of any length takes little memory. One that
+// was left out is only noticed at the end.
+pub fn each_partition<E>(degree: Degree, visit: fn(Partition) fails E) {
+  var next: Partition? = Partition.one_part(degree), listed: u64 = 0
+  while next is some(partition) {
+    visit(partition)
+    listed += 1
+    next = successor(partition)
+  }
+
+  if count(degree).to_u64() != listed { fail WrongListing { degree } }
+}
+
+pub fn list(degree: Degree) -> List<Partition> {
+  var partitions = List<Partition>()
+  each_partition(degree, partition => partitions.push(partition))
+  partitions
+}
+
+fn successor(current: Partition) -> Partition? {
+  claim if succeeds and result is some(next) {
+    next.degree() == current.degree() and next.parts < current.parts
+  }
+
+  degree = current.degree()
+  shorts = try Legacy.next_partition(current.parts.map(part => i16(part)))
+  next = from_shorts(shorts) else fail WrongListing { degree }
+  if next.degree() != degree or not (next.parts < current.parts) { fail WrongListing { degree } }
+  next
+}
+
+fn from_shorts(shorts: [i16]) -> Partition? {
+  var parts = List<Part>()
+  for short in shorts { parts.push(try Part.of(short)) }
+  Partition.from_parts(parts)
+}
+
+// Counts the partitions of a number without listing them.
+pub fn count(degree: Degree) -> big.Nat {
+  // How many ways there are to make each total from the sizes of part that have been tried.
+  var ways = List.filled(degree + 1, big.Nat.zero())
+  ways[0] = big.Nat.from_u64(1)
+  for part in 1..=degree {
+    for total in part..=degree { ways[total] = ways[total].add(ways[total - part]) }
+  }
+
+  ways[degree]
+}
