@@ -1,0 +1,31 @@
+// A square of integers that's meant to be a character table, but hasn't been checked.
+import big { Integer }
+import ./partition { Degree, Partition }
+
+// The partitions index both the rows and the columns. The last is the class of the identity.
+pub data Grid { degree: Degree, partitions: List<Partition>, rows: List<List<Integer>> }
+  where is_square(rows, partitions.size), ends_with_identity(partitions)
+
+fn is_square(rows: [List<Integer>], size: Size) -> Bool {
+  rows.size == size and rows.all(row => row.size == size)
+}
+
+fn ends_with_identity(partitions: [Partition]) -> Bool {
+  partitions.last() is some(last) and last.parts.all(part => part == 1)
+}
+
+pub fn Grid.from_columns(
+  degree: Degree,
+  take partitions: List<Partition>,
+  take columns: List<List<Integer>>,
+) -> Grid {
+  var rows = List.filled(partitions.size, List<Integer>())
+  for column in take columns {
+    for row, entry in take column { rows[row].push(entry) }
+  }
+
+  Grid { degree, partitions, rows }
+}
+
+// A row's dimension is its value on the identity.
+pub fn Grid.dimension(self, row: Size) -> read Integer { @rows[row][@partitions.size - 1] }
