@@ -1,0 +1,46 @@
+// The identities that a whole character table has to satisfy. Both the old module's table and the
+// exact one are checked here, in exact arithmetic.
+import big { Integer }
+import parallel
+import ./formulas
+import ./grid { Grid }
+import ./vectors
+
+// Returns the rows whose dimension isn't the one that the hook length formula gives.
+pub fn wrong_dimensions(grid: Grid) -> List<Size> {
+  var wrong = List<Size>()
+  for row, shape in grid.partitions {
+    if grid.dimension(row) != formulas.hook_dimension(shape) { wrong.push(row) }
+  }
+
+  wrong
+}
+
+// Two rows' *inner product* is the sum of their values' products over all the permutations. It has
+// to be the group's order for a row with itself, and 0 for different rows. Returns the pairs for
+// which it isn't, each with its earlier row first.
+pub fn wrong_inner_products(grid: Grid) -> List<(Size, Size)> {
+  order = formulas.group_order(grid.degree)
+  class_sizes = grid.partitions.map(cycles => formulas.class_size(cycles))
+  partners =
+    parallel.filled_by(grid.rows.size, row => wrong_partners(grid, row, class_sizes, order))
+
+  var pairs = List<(Size, Size)>()
+  for row, others in partners {
+    for other in others { pairs.push((row, other)) }
+  }
+
+  pairs
+}
+
+fn wrong_partners(grid: Grid, row: Size, class_sizes: [Integer], order: Integer) -> List<Size> {
+  weighted = vectors.pointwise(class_sizes, grid.rows[row])
+  var wrong = List<Size>()
+  for other in row..grid.rows.size {
+    product = vectors.dot(weighted, grid.rows[other])
+    is_right = if other == row { product == order } else { product.is_zero() }
+    if not is_right { wrong.push(other) }
+  }
+
+  wrong
+}

@@ -1,0 +1,31 @@
+// Exact arithmetic on rows of integers.
+import big { Integer }
+
+// Multiplies each entry by the one in the same place.
+pub fn pointwise(a: [Integer], b: [Integer]) -> List<Integer> {
+  require a.size == b.size
+  claim result.size == a.size
+  claim every i in 0..a.size { result[i].value() == a[i].value() * b[i].value() }
+
+  List.filled_by(a.size, i => a[i].mul(b[i]))
+}
+
+// The sum of the first `count` products.
+pub spec fn sum_of_products(a: [Integer], b: [Integer], count: Int) -> Int {
+  if not (0 < count <= min(a.size, b.size)) { return 0 }
+  sum_of_products(a, b, count - 1) + a[count - 1].value() * b[count - 1].value()
+}
+
+pub fn dot(a: [Integer], b: [Integer]) -> Integer {
+  require a.size == b.size
+  claim result.value() == sum_of_products(a, b, a.size)
+
+  var sum = Integer.from_int(0)
+  for i in 0..a.size {
+    invariant sum.value() == sum_of_products(a, b, i)
+
+    sum = sum.add(a[i].mul(b[i]))
+  }
+
+  sum
+}
