@@ -1,5 +1,7 @@
 // These tests run the real main, and the real C code, on a simulated machine.
+import system { FakeEnv, FakeLog, FakeStdout }
 import server/scenarios { CommandResult, run_command, start_command }
+import ./legacy { Legacy }
 
 fn with_tool(scene: fn()) { scenarios.run(main, autostart: false, scene) }
 
@@ -20,6 +22,31 @@ test "partitions are listed" with scenarios {
 }
 
 test "0 has the empty partition" with scenarios { expect_output("partitions 0", ["0"]) }
+
+test "a table is printed below its classes and their sizes" with scenarios {
+  expect_output("table 4", [
+    "class   4  3,1  2^2  2,1^2  1^4",
+    "size    6    8    3      6    1",
+    "4       1    1    1      1    1",
+    "3,1    -1    0   -1      1    3",
+    "2^2     0   -1    2      0    2",
+    "2,1^2   1    0   -1     -1    3",
+    "1^4    -1    1    1     -1    1",
+  ])
+}
+
+test "the smallest table has one entry" with scenarios {
+  expect_output("table 0", ["class  0", "size   1", "0      1"])
+}
+
+test "no table is printed from a wrong listing" {
+  with Env = FakeEnv.new(), Log = FakeLog.new(), Stdout, Console = FakeStdout.new() {
+    Env.arguments = ["table", "4"]
+    Legacy.next_partition.answer_next(some([2]))
+    expect main() == 1 and Stdout.out.is_empty()
+    expect Log.lines == ["chartab: the old module's listing of the partitions of 0 is wrong"]
+  }
+}
 
 test "a number that the listing can't hold is refused" with scenarios {
   expect_refusal(

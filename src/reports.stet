@@ -1,0 +1,42 @@
+// What the commands print. A large table is printed a line at a time, and never held as text.
+import io
+import ./character_table { CharacterTable }
+import ./formulas
+
+pub fn print_table(characters: CharacterTable, print: fn([u8]) fails io.Error) {
+  grid = characters.grid
+  print_aligned(grid.rows.size + 2, print, line => match line {
+    0 => labeled("class", grid.partitions)
+    1 => labeled("size", grid.partitions.map(cycles => formulas.class_size(cycles)))
+    else => labeled("{grid.partitions[line - 2]}", grid.rows[line - 2])
+  })
+}
+
+fn labeled<T: Shown>(label: Str, values: [T]) -> List<Text> {
+  var cells: List<Text> = [label]
+  for value in values { cells.push("{value}") }
+  cells
+}
+
+// Lines up the first column on the left, and the others on the right. It asks for each line's
+// cells twice, first to measure them.
+fn print_aligned(
+  line_count: Size,
+  print: fn([u8]) fails io.Error,
+  cells_of: fn(Size) -> List<Text>,
+) {
+  var widths = List<Size>()
+  for line in 0..line_count {
+    cells = cells_of(line)
+    widths.grow_to(cells.size, 0)
+    for column, cell in cells { widths[column] = max(widths[column], cell.size) }
+  }
+
+  for line in 0..line_count {
+    for column, cell in cells_of(line) {
+      print(if column == 0 { cell.pad_end(widths[0]) } else { cell.pad_start(widths[column] + 2) })
+    }
+
+    print("\n")
+  }
+}
