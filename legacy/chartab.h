@@ -10,4 +10,11 @@
  * and changes nothing, if it was the last. The array needs room for n parts. */
 int chartab_next(short *parts, int length);
 
+/* Calculates the value of each partition of n, in the listing's order, on the class with these
+ * cycles. The sums are kept in shorts, which wrap without warning.
+ *
+ * Returns an array for the caller to free, and sets *count to its length. Returns NULL if there
+ * isn't room to calculate it. */
+short *chartab_column(const short *cycles, int length, long *count);
+
 #endif

@@ -1,6 +1,7 @@
 // Answers the port in legacy.stet by calling the old module.
 // files: legacy
 // cc: -Ilegacy legacy/chartab.c
+#include <stdlib.h>
 #include "chartab.h"
 #include "stet.h"
 
@@ -13,4 +14,15 @@ static I16ListOrNone legacy_next_partition(I16Slice parts) {
 
   int length = chartab_next(next, parts.size);
   return (I16ListOrNone){.is_some = length > 0, .value = {.data = next, .size = length}};
+}
+
+static StetOutcome legacy_column(I16Slice cycles, StetOutcome ok(I16List result)) {
+  long count;
+  short *values = chartab_column(cycles.data, cycles.size, &count);
+  if (!values) return stet_fail("the old module has no room for this table");
+
+  I16List column = {0};
+  stet_append(&column, values, count);
+  free(values);
+  return ok(column);
 }

@@ -18,3 +18,13 @@ test "the empty partition is the only one of 0" { expect Legacy.next_partition([
 test "a part may be as large as a short" {
   expect Legacy.next_partition([32_767]) == some([32_766, 1])
 }
+
+test "the old module calculates a column" {
+  expect Legacy.column([]) == [1]
+  expect Legacy.column([2, 1, 1]) == [1, 1, 0, -1, -1]
+  expect Legacy.column([1, 1, 1, 1, 1]) == [1, 4, 5, 6, 5, 4, 1]
+}
+
+test "the old module refuses a number that its arrays can't hold" {
+  expect Legacy.column([101]) fails glue.LibraryError { .. }
+}

@@ -40,7 +40,7 @@ fn successor(current: Partition) -> Partition? {
   }
 
   degree = current.degree()
-  shorts = try Legacy.next_partition(current.parts.map(part => i16(part)))
+  shorts = try Legacy.next_partition(current.shorts())
   next = from_shorts(shorts) else fail WrongListing { degree }
   if next.degree() != degree or not (next.parts < current.parts) { fail WrongListing { degree } }
   next
