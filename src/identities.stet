@@ -4,6 +4,7 @@ import big { Integer }
 import parallel
 import ./formulas
 import ./grid { Grid }
+import ./partition { Partition }
 import ./vectors
 
 // Returns the rows whose dimension isn't the one that the hook length formula gives.
@@ -43,4 +44,23 @@ fn wrong_partners(grid: Grid, row: Size, class_sizes: [Integer], order: Integer)
   }
 
   wrong
+}
+
+// All that's wrong with one version's table.
+pub data Audit {
+  partitions: List<Partition>,
+  wrong_dimensions: List<Size>,
+  wrong_inner_products: List<(Size, Size)>,
+}
+
+pub fn audit(grid: Grid) -> Audit {
+  Audit {
+    partitions: grid.partitions,
+    wrong_dimensions: wrong_dimensions(grid),
+    wrong_inner_products: wrong_inner_products(grid),
+  }
+}
+
+pub fn Audit.is_clean(self) -> Bool {
+  @wrong_dimensions.is_empty() and @wrong_inner_products.is_empty()
 }

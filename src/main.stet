@@ -1,8 +1,12 @@
 // The chartab command. It reads the command line, asks the other modules, and prints their answer.
 import cli
+import error
 import io
 import ./character_table { CharacterTable }
+import ./identities
 import ./listing
+import ./murnaghan_nakayama
+import ./old_table
 import ./partition { Degree }
 import ./reports
 
@@ -10,6 +14,7 @@ import ./reports
 type Command =
   | partitions(n: Degree)  // list the partitions of N
   | table(n: Degree)       // print the character table for N objects
+  | check(n: Degree)       // check the old and the exact table against the identities
 
 Command is cli.Cli
 
@@ -17,7 +22,17 @@ fn run(command: Command, print: fn([u8]) fails io.Error) {
   match command {
     :partitions(degree) => listing.each_partition(degree, partition => print("{partition}\n"))
     :table(degree) => reports.print_table(CharacterTable.of_degree(degree), print)
+    :check(degree) => check_versions(degree, print)
   }
+}
+
+// A fault in the old table is what the user came to find, so only one in the exact table fails.
+fn check_versions(degree: Degree, print: fn([u8]) fails io.Error) {
+  old_audit = identities.audit(old_table.calculate(degree))
+  exact_audit = identities.audit(murnaghan_nakayama.calculate(degree))
+  reports.print_audit("old", old_audit, print)
+  reports.print_audit("exact", exact_audit, print)
+  if not exact_audit.is_clean() { fail error.other("the exact table fails its checks") }
 }
 
 fn main() -> u8 {

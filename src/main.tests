@@ -48,6 +48,24 @@ test "no table is printed from a wrong listing" {
   }
 }
 
+test "both versions pass their checks while the values fit in shorts" with scenarios {
+  expect_output("check 6", [
+    "old dimensions: 0 of 11 wrong",
+    "old inner products: 0 of 66 wrong",
+    "exact dimensions: 0 of 11 wrong",
+    "exact inner products: 0 of 66 wrong",
+  ])
+}
+
+test "at 14, the old version fails both checks" with scenarios {
+  expect_output("check 14", [
+    "old dimensions: 26 of 135 wrong, first in row 7,4,2,1",
+    "old inner products: 3185 of 9180 wrong, first between rows 14 and 7,4,2,1",
+    "exact dimensions: 0 of 135 wrong",
+    "exact inner products: 0 of 9180 wrong",
+  ])
+}
+
 test "a number that the listing can't hold is refused" with scenarios {
   expect_refusal(
     each("partitions -1", "partitions 32768"),

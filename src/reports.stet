@@ -2,6 +2,7 @@
 import io
 import ./character_table { CharacterTable }
 import ./formulas
+import ./identities { Audit }
 
 pub fn print_table(characters: CharacterTable, print: fn([u8]) fails io.Error) {
   grid = characters.grid
@@ -10,6 +11,20 @@ pub fn print_table(characters: CharacterTable, print: fn([u8]) fails io.Error) {
     1 => labeled("size", grid.partitions.map(cycles => formulas.class_size(cycles)))
     else => labeled("{grid.partitions[line - 2]}", grid.rows[line - 2])
   })
+}
+
+pub fn print_audit(version: Str, audit: Audit, print: fn([u8]) fails io.Error) {
+  shapes = audit.partitions
+  print("{version} dimensions: {audit.wrong_dimensions.size} of {shapes.size} wrong")
+  if audit.wrong_dimensions.first() is some(row) { print(", first in row {shapes[row]}") }
+
+  pair_count = shapes.size * (shapes.size + 1) / 2
+  print("\n{version} inner products: {audit.wrong_inner_products.size} of {pair_count} wrong")
+  if audit.wrong_inner_products.first() is some((row, other)) {
+    print(", first between rows {shapes[row]} and {shapes[other]}")
+  }
+
+  print("\n")
 }
 
 fn labeled<T: Shown>(label: Str, values: [T]) -> List<Text> {
