@@ -1,6 +1,7 @@
 // The closed formulas that a table is checked against. They share nothing with the rule that
 // calculates its entries.
 import big { Integer }
+import ./arithmetic
 import ./partition { Degree, Partition }
 
 // The number of permutations of `degree` objects.
@@ -35,7 +36,5 @@ pub fn class_size(cycles: Partition) -> Integer {
 }
 
 fn order_divided_by(degree: Degree, divisor: Integer) -> Integer {
-  division = group_order(degree).div_rem_floor(divisor) else panic("the divisor is positive")
-  if not division.remainder.is_zero() { panic("the divisor divides the group's order") }
-  division.quotient
+  arithmetic.exact_quotient(group_order(degree), divisor) else panic("it divides the group's order")
 }

@@ -2,10 +2,10 @@
 // exact one are checked here, in exact arithmetic.
 import big { Integer }
 import parallel
+import ./arithmetic
 import ./formulas
 import ./grid { Grid }
 import ./partition { Partition }
-import ./vectors
 
 // Returns the rows whose dimension isn't the one that the hook length formula gives.
 pub fn wrong_dimensions(grid: Grid) -> List<Size> {
@@ -35,10 +35,10 @@ pub fn wrong_inner_products(grid: Grid) -> List<(Size, Size)> {
 }
 
 fn wrong_partners(grid: Grid, row: Size, class_sizes: [Integer], order: Integer) -> List<Size> {
-  weighted = vectors.pointwise(class_sizes, grid.rows[row])
+  weighted = arithmetic.pointwise(class_sizes, grid.rows[row])
   var wrong = List<Size>()
   for other in row..grid.rows.size {
-    product = vectors.dot(weighted, grid.rows[other])
+    product = arithmetic.dot(weighted, grid.rows[other])
     is_right = if other == row { product == order } else { product.is_zero() }
     if not is_right { wrong.push(other) }
   }

@@ -7,6 +7,7 @@ import ./identities
 import ./listing
 import ./murnaghan_nakayama
 import ./old_table
+import ./overflows
 import ./partition { Degree }
 import ./reports
 
@@ -15,6 +16,7 @@ type Command =
   | partitions(n: Degree)  // list the partitions of N
   | table(n: Degree)       // print the character table for N objects
   | check(n: Degree)       // check the old and the exact table against the identities
+  | overflows(n: Degree)   // list the entries that the old module gets wrong
 
 Command is cli.Cli
 
@@ -23,6 +25,7 @@ fn run(command: Command, print: fn([u8]) fails io.Error) {
     :partitions(degree) => listing.each_partition(degree, partition => print("{partition}\n"))
     :table(degree) => reports.print_table(CharacterTable.of_degree(degree), print)
     :check(degree) => check_versions(degree, print)
+    :overflows(degree) => show_overflows(degree, print)
   }
 }
 
@@ -33,6 +36,12 @@ fn check_versions(degree: Degree, print: fn([u8]) fails io.Error) {
   reports.print_audit("old", old_audit, print)
   reports.print_audit("exact", exact_audit, print)
   if not exact_audit.is_clean() { fail error.other("the exact table fails its checks") }
+}
+
+fn show_overflows(degree: Degree, print: fn([u8]) fails io.Error) {
+  characters = CharacterTable.of_degree(degree)
+  differences = overflows.locate(characters, old_table.calculate(degree))
+  reports.print_differences(characters.grid.partitions, differences, print)
 }
 
 fn main() -> u8 {

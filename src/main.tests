@@ -39,15 +39,6 @@ test "the smallest table has one entry" with scenarios {
   expect_output("table 0", ["class  0", "size   1", "0      1"])
 }
 
-test "no table is printed from a wrong listing" {
-  with Env = FakeEnv.new(), Log = FakeLog.new(), Stdout, Console = FakeStdout.new() {
-    Env.arguments = ["table", "4"]
-    Legacy.next_partition.answer_next(some([2]))
-    expect main() == 1 and Stdout.out.is_empty()
-    expect Log.lines == ["chartab: the old module's listing of the partitions of 0 is wrong"]
-  }
-}
-
 test "both versions pass their checks while the values fit in shorts" with scenarios {
   expect_output("check 6", [
     "old dimensions: 0 of 11 wrong",
@@ -66,6 +57,23 @@ test "at 14, the old version fails both checks" with scenarios {
   ])
 }
 
+test "a small table has no overflows" with scenarios {
+  expect_output("overflows 6", ["old entries: 0 of 121 wrong"])
+}
+
+test "the first overflows are dimensions of 14" with scenarios {
+  with_tool(() => {
+    lines = run_command("overflows 14").stdout.lines().map(line => copy line)
+    expect lines.size == 28
+    expect lines[..4].join("\n") == """
+      old entries: 26 of 18225 wrong
+      row          class  exact     old  wraps
+      7,4,2,1       1^14  42042  -23494      1
+      7,3,2,1^2     1^14  47775  -17761      1
+      """
+  })
+}
+
 test "a number that the listing can't hold is refused" with scenarios {
   expect_refusal(
     each("partitions -1", "partitions 32768"),
@@ -80,4 +88,31 @@ test "a reader that goes away ends the tool with 141" with scenarios {
     process.close_output()
     expect process.wait_for_exit(1m) == 141
   })
+}
+
+// Calls main directly, where `answer_next` can make the C code give a wrong answer.
+fn run_directly(arguments: [Str]) -> CommandResult {
+  with Env = FakeEnv.new(), Log = FakeLog.new(), Stdout, Console = FakeStdout.new() {
+    Env.arguments = arguments.map(argument => copy argument)
+    exit_code = main()
+    CommandResult { exit_code, stdout: Stdout.out.utf8_lossy(), stderr: Log.lines.join("\n") }
+  }
+}
+
+test "no table is printed from a wrong listing" {
+  Legacy.next_partition.answer_next(some([2]))
+  expect run_directly(["table", "4"]) == CommandResult {
+    exit_code: 1,
+    stderr: "chartab: the old module's listing of the partitions of 0 is wrong",
+  }
+}
+
+test "an old value that wrapping doesn't explain is marked" {
+  Legacy.column.answer_next([1, 7])
+  expect run_directly(["overflows", "2"]).stdout == """
+    old entries: 1 of 4 wrong
+    row  class  exact  old        wraps
+    1^2      2     -1    7  unexplained
+
+    """
 }

@@ -3,6 +3,8 @@ import io
 import ./character_table { CharacterTable }
 import ./formulas
 import ./identities { Audit }
+import ./overflows { Difference }
+import ./partition { Partition }
 
 pub fn print_table(characters: CharacterTable, print: fn([u8]) fails io.Error) {
   grid = characters.grid
@@ -25,6 +27,28 @@ pub fn print_audit(version: Str, audit: Audit, print: fn([u8]) fails io.Error) {
   }
 
   print("\n")
+}
+
+pub fn print_differences(
+  partitions: [Partition],
+  differences: [Difference],
+  print: fn([u8]) fails io.Error,
+) {
+  print("old entries: {differences.size} of {partitions.size * partitions.size} wrong\n")
+  if differences.is_empty() { return }
+
+  print_aligned(differences.size + 1, print, line => {
+    if line == 0 { return ["row", "class", "exact", "old", "wraps"] }
+
+    difference = differences[line - 1]
+    [
+      "{partitions[difference.row]}",
+      "{partitions[difference.column]}",
+      "{difference.exact}",
+      "{difference.old_value}",
+      if difference.wraps() is some(wraps) { "{wraps}" } else { "unexplained" },
+    ]
+  })
 }
 
 fn labeled<T: Shown>(label: Str, values: [T]) -> List<Text> {

@@ -1,5 +1,14 @@
-// Exact arithmetic on rows of integers.
+// Exact arithmetic on integers and on rows of them.
 import big { Integer }
+
+// Returns none unless the division leaves no remainder.
+pub fn exact_quotient(dividend: Integer, divisor: Integer) -> Integer? {
+  claim if result is some(quotient) { quotient.value() * divisor.value() == dividend.value() }
+  claim (result is not none) == (divisor.value() != 0 and dividend.value() % divisor.value() == 0)
+
+  division = try dividend.div_rem_floor(divisor)
+  if division.remainder.is_zero() { division.quotient } else { none }
+}
 
 // Multiplies each entry by the one in the same place.
 pub fn pointwise(a: [Integer], b: [Integer]) -> List<Integer> {
