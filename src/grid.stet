@@ -1,5 +1,6 @@
 // A square of integers that's meant to be a character table, but hasn't been checked.
 import big { Integer }
+import ./formulas
 import ./partition { Degree, Partition }
 
 // The partitions index both the rows and the columns. The last is the class of the identity.
@@ -25,6 +26,10 @@ pub fn Grid.from_columns(
   }
 
   Grid { degree, partitions, rows }
+}
+
+pub fn Grid.class_sizes(self) -> List<Integer> {
+  @partitions.map(cycles => formulas.class_size(cycles))
 }
 
 // A row's dimension is its value on the identity.

@@ -22,7 +22,7 @@ pub fn wrong_dimensions(grid: Grid) -> List<Size> {
 // which it isn't, each with its earlier row first.
 pub fn wrong_inner_products(grid: Grid) -> List<(Size, Size)> {
   order = formulas.group_order(grid.degree)
-  class_sizes = grid.partitions.map(cycles => formulas.class_size(cycles))
+  class_sizes = grid.class_sizes()
   partners =
     parallel.filled_by(grid.rows.size, row => wrong_partners(grid, row, class_sizes, order))
 

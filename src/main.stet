@@ -8,7 +8,8 @@ import ./listing
 import ./murnaghan_nakayama
 import ./old_table
 import ./overflows
-import ./partition { Degree }
+import ./partition { Degree, Partition }
+import ./products
 import ./reports
 
 // Exact character tables of the symmetric groups.
@@ -17,6 +18,12 @@ type Command =
   | table(n: Degree)       // print the character table for N objects
   | check(n: Degree)       // check the old and the exact table against the identities
   | overflows(n: Degree)   // list the entries that the old module gets wrong
+  | product(row: Factors)  // write the product of rows, such as 3,1 and 2^2, as a sum of rows
+
+type Shapes = List<Partition> where it.size > 0
+
+type Factors = Shapes
+  where it.all(shape => shape.degree() == it[0].degree()), "needs partitions of the same number"
 
 Command is cli.Cli
 
@@ -26,6 +33,7 @@ fn run(command: Command, print: fn([u8]) fails io.Error) {
     :table(degree) => reports.print_table(CharacterTable.of_degree(degree), print)
     :check(degree) => check_versions(degree, print)
     :overflows(degree) => show_overflows(degree, print)
+    :product(factors) => show_product(factors, print)
   }
 }
 
@@ -42,6 +50,14 @@ fn show_overflows(degree: Degree, print: fn([u8]) fails io.Error) {
   characters = CharacterTable.of_degree(degree)
   differences = overflows.locate(characters, old_table.calculate(degree))
   reports.print_differences(characters.grid.partitions, differences, print)
+}
+
+fn show_product(factors: Factors, print: fn([u8]) fails io.Error) {
+  characters = CharacterTable.of_degree(factors[0].degree())
+  rows = factors.map(
+    shape => Size(characters.grid.partitions.find(shape) else panic("every partition is listed"))
+  )
+  reports.print_decomposition(characters, products.decompose(characters, rows), print)
 }
 
 fn main() -> u8 {

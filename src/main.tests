@@ -74,6 +74,26 @@ test "the first overflows are dimensions of 14" with scenarios {
   })
 }
 
+test "a product is written as a sum of rows" with scenarios {
+  expect_output(each("product 3,1 2^2", "product 2,2 3,1", "product 3,1 2,2 4"), [
+    "row    multiplicity  dimension",
+    "3,1               1          3",
+    "2,1^2             1          3",
+  ])
+}
+
+test "rows of different tables can't be multiplied" with scenarios {
+  expect_refusal("product 3,1 2,1", 2, "ROW: needs partitions of the same number (see --help)")
+}
+
+test "a row has to be a partition" with scenarios {
+  with_tool(() => {
+    refusal = run_command("product 3,1 1,3")
+    expect refusal.exit_code == 2 and refusal.stdout == ""
+    expect refusal.stderr.contains("with its largest part first")
+  })
+}
+
 test "a number that the listing can't hold is refused" with scenarios {
   expect_refusal(
     each("partitions -1", "partitions 32768"),

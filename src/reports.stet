@@ -1,7 +1,7 @@
 // What the commands print. A large table is printed a line at a time, and never held as text.
+import big { Nat }
 import io
 import ./character_table { CharacterTable }
-import ./formulas
 import ./identities { Audit }
 import ./overflows { Difference }
 import ./partition { Partition }
@@ -10,7 +10,7 @@ pub fn print_table(characters: CharacterTable, print: fn([u8]) fails io.Error) {
   grid = characters.grid
   print_aligned(grid.rows.size + 2, print, line => match line {
     0 => labeled("class", grid.partitions)
-    1 => labeled("size", grid.partitions.map(cycles => formulas.class_size(cycles)))
+    1 => labeled("size", grid.class_sizes())
     else => labeled("{grid.partitions[line - 2]}", grid.rows[line - 2])
   })
 }
@@ -49,6 +49,23 @@ pub fn print_differences(
       if difference.wraps() is some(wraps) { "{wraps}" } else { "unexplained" },
     ]
   })
+}
+
+// Leaves out the rows that don't occur.
+pub fn print_decomposition(
+  characters: CharacterTable,
+  multiplicities: [Nat],
+  print: fn([u8]) fails io.Error,
+) {
+  grid = characters.grid
+  var lines: List<List<Text>> = [["row", "multiplicity", "dimension"]]
+  for row, multiplicity in multiplicities {
+    if not multiplicity.is_zero() {
+      lines.push(["{grid.partitions[row]}", "{multiplicity}", "{grid.dimension(row)}"])
+    }
+  }
+
+  print_aligned(lines.size, print, line => lines[line])
 }
 
 fn labeled<T: Shown>(label: Str, values: [T]) -> List<Text> {

@@ -1,0 +1,65 @@
+import ./murnaghan_nakayama
+import ./partition { Partition }
+
+// The shapes that are left when one corner of the diagram is removed.
+fn without_a_corner(shape: Partition) -> List<List<Int>> {
+  var smaller = List<List<Int>>()
+  for corner, length in shape.parts {
+    if length > (shape.parts.get(corner + 1) else 0) {
+      lines = List.filled_by(shape.parts.size, i => shape.parts[i] - Int(i == corner))
+      smaller.push(lines.filter(line => line > 0))
+    }
+  }
+
+  smaller
+}
+
+// Row 1 is the shape n - 1, 1. The branching rule gives its products with no character values: each
+// way to remove a box and put it back anywhere counts once, less one for the shape itself.
+test "products with the standard row follow the branching rule" {
+  characters = CharacterTable.of_degree(each(2..=8))
+  shapes = characters.grid.partitions
+  for factor, shape in shapes {
+    for row, multiplicity in decompose(characters, [1, factor]) {
+      moves = without_a_corner(shape).count(rest => without_a_corner(shapes[row]).has(rest))
+      expect "{multiplicity}" == "{moves - Int(row == factor)}"
+    }
+  }
+}
+
+test "the square of 3,2,1 is the published one" {
+  expect "{decompose(CharacterTable.of_degree(6), [5, 5])}" == "[1, 2, 3, 4, 2, 5, 4, 2, 3, 2, 1]"
+}
+
+test "every product of two rows decomposes, and their dimensions multiply" {
+  characters = CharacterTable.of_degree(each(0..=7))
+  dimensions = characters.grid.partitions.map(shape => formulas.hook_dimension(shape))
+  for first in 0..dimensions.size {
+    for second in 0..dimensions.size {
+      multiplicities = decompose(characters, [first, second]).map(count => count.to_integer())
+      expect arithmetic.dot(multiplicities, dimensions) == dimensions[first].mul(dimensions[second])
+    }
+  }
+}
+
+// The row 2,1 is -1, 0, 2, so its 200th power has (2^200 + 2) / 6 of each row of dimension 1.
+test "a multiplicity may be wider than 128 bits" {
+  outer = "267823007376498379256993682056860433753700498963798805883563"
+  middle = "535646014752996758513987364113720867507400997927597611767125"
+  expect "{decompose(CharacterTable.of_degree(3), List.filled(200, Size(1)))}"
+    == "[{outer}, {middle}, {outer}]"
+}
+
+fn integers(values: [Int]) -> List<Integer> { values.map(value => Integer.from_int(value)) }
+
+test "values that aren't a character are refused" {
+  grid = murnaghan_nakayama.calculate(3)
+  expect multiplicities_in(grid, integers([0, 0, 1])) fails NotACharacter.fractional
+  expect multiplicities_in(grid, integers([0, 2, 0])) fails NotACharacter.negative
+}
+
+test "whole multiplicities from a wrong table are refused, if they don't add up" {
+  grid = murnaghan_nakayama.calculate(2)
+  repeated = Grid { ..grid, rows: [integers([1, 1]), integers([1, 1])] }
+  expect multiplicities_in(repeated, integers([1, 1])) fails NotACharacter.wrong_sum
+}
