@@ -38,3 +38,50 @@ pub fn dot(a: [Integer], b: [Integer]) -> Integer {
 
   sum
 }
+
+// A row that's ready for many dot products. Checking a table takes one for each pair of rows, and
+// allocating a big integer for every term would be nearly all of the program's time.
+pub type Prepared { pub readonly values: [Integer], narrow: List<i128>? }
+  claim if @narrow is some(narrow) { has_same_values(narrow, @values) }
+
+spec fn has_same_values(narrow: [i128], values: [Integer]) -> Bool {
+  narrow.size == values.size and every i in 0..values.size { narrow[i] == values[i].value() }
+}
+
+pub fn Prepared.new(values: [Integer]) -> Prepared {
+  claim result.values == values
+
+  Prepared { values, narrow: narrowed(values) }
+}
+
+fn narrowed(values: [Integer]) -> List<i128>? {
+  claim if result is some(narrow) { has_same_values(narrow, values) }
+
+  var narrow = List<i128>()
+  for value in values { narrow.push(try value.to_i128()) }
+  narrow
+}
+
+// Uses machine integers if every step fits in them, and otherwise starts again with big ones.
+pub fn Prepared.dot(self, other: Prepared) -> Integer {
+  require @values.size == other.values.size
+  claim result.value() == sum_of_products(@values, other.values, @values.size)
+
+  if @narrow_dot(other) is some(sum) { Integer.from_i128(sum) } else { dot(@values, other.values) }
+}
+
+fn Prepared.narrow_dot(self, other: Prepared) -> i128? {
+  require @values.size == other.values.size
+  claim if result is some(sum) { sum == sum_of_products(@values, other.values, @values.size) }
+
+  a = try @narrow
+  b = try other.narrow
+  var sum: i128 = 0
+  for i in 0..a.size {
+    invariant sum == sum_of_products(@values, other.values, i)
+
+    sum = try sum.checked_add(try a[i].checked_mul(b[i]))
+  }
+
+  sum
+}

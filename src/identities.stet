@@ -2,7 +2,7 @@
 // exact one are checked here, in exact arithmetic.
 import big { Integer }
 import parallel
-import ./arithmetic
+import ./arithmetic { Prepared }
 import ./formulas
 import ./grid { Grid }
 import ./partition { Partition }
@@ -23,8 +23,9 @@ pub fn wrong_dimensions(grid: Grid) -> List<Size> {
 pub fn wrong_inner_products(grid: Grid) -> List<(Size, Size)> {
   order = formulas.group_order(grid.degree)
   class_sizes = grid.class_sizes()
+  rows = grid.rows.map(row => Prepared(row))
   partners =
-    parallel.filled_by(grid.rows.size, row => wrong_partners(grid, row, class_sizes, order))
+    parallel.filled_by(grid.rows.size, row => wrong_partners(rows, row, class_sizes, order))
 
   var pairs = List<(Size, Size)>()
   for row, others in partners {
@@ -34,11 +35,17 @@ pub fn wrong_inner_products(grid: Grid) -> List<(Size, Size)> {
   pairs
 }
 
-fn wrong_partners(grid: Grid, row: Size, class_sizes: [Integer], order: Integer) -> List<Size> {
-  weighted = arithmetic.pointwise(class_sizes, grid.rows[row])
+fn wrong_partners(
+  rows: [Prepared],
+  row: Size,
+  class_sizes: [Integer],
+  order: Integer,
+) -> List<Size> {
+  weighted_values = arithmetic.pointwise(class_sizes, rows[row].values)
+  weighted = Prepared(weighted_values)
   var wrong = List<Size>()
-  for other in row..grid.rows.size {
-    product = arithmetic.dot(weighted, grid.rows[other])
+  for other in row..rows.size {
+    product = weighted.dot(rows[other])
     is_right = if other == row { product == order } else { product.is_zero() }
     if not is_right { wrong.push(other) }
   }
