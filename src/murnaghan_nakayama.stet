@@ -5,12 +5,15 @@
 // strip of odd height. The empty shape's value is 1.
 import big { Integer }
 import parallel
+import ./capacity
 import ./grid { Grid }
 import ./listing
 import ./partition { Degree, Part, Partition }
 import ./strips
 
 pub fn calculate(degree: Degree) -> Grid {
+  capacity.check_room(degree)
+
   var listings = List<List<Partition>>()
   for size in 0..=degree { listings.push(listing.list(size)) }
 

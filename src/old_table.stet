@@ -1,5 +1,6 @@
 // The table as the old module calculates it, wrapped values and all.
 import big { Integer }
+import ./capacity
 import ./grid { Grid }
 import ./legacy { Legacy }
 import ./listing
@@ -12,6 +13,8 @@ pub WrongColumnSize is Shown {
 }
 
 pub fn calculate(degree: Degree) -> Grid {
+  capacity.check_room(degree)
+
   partitions = listing.list(degree)
   var columns = List<List<Integer>>()
   for cycles in partitions {

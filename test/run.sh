@@ -12,3 +12,9 @@ expect_equal "$(tail -n 1 listing)" '1^45'
 
 # The longest listing could never finish, but it starts at once.
 expect_equal "$("$PROGRAM" partitions 32767 | head -n 3 | tail -n 1)" '32765,2'
+
+for command in table check overflows product; do
+  code=0
+  "$PROGRAM" $command 32767 > out 2> err || code=$?
+  expect_equal "$code $(cat out err)" "1 chartab: the table of 32767 wouldn't fit in this machine's memory"
+done
