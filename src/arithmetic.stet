@@ -39,6 +39,28 @@ pub fn dot(a: [Integer], b: [Integer]) -> Integer {
   sum
 }
 
+// The sum of the first `count` products, with a weight on each.
+pub spec fn weighted_sum(weights: [Integer], a: [Integer], b: [Integer], count: Int) -> Int {
+  if not (0 < count <= min(weights.size, min(a.size, b.size))) { return 0 }
+  last = count - 1
+  weighted_sum(weights, a, b, last) + weights[last].value() * a[last].value() * b[last].value()
+}
+
+// The weights can be multiplied into one row first.
+pub proof fn weigh_first(
+  weights: [Integer],
+  a: [Integer],
+  weighted: [Integer],
+  b: [Integer],
+  count: Int,
+) {
+  require weights.size == a.size, weighted.size == a.size, b.size == a.size
+  require every i in 0..a.size { weighted[i].value() == weights[i].value() * a[i].value() }
+  claim sum_of_products(weighted, b, count) == weighted_sum(weights, a, b, count)
+
+  if count > 0 { weigh_first(weights, a, weighted, b, count - 1) }
+}
+
 // A row that's ready for many dot products. Checking a table takes one for each pair of rows, and
 // allocating a big integer for every term would be nearly all of the program's time.
 pub type Prepared { pub readonly values: [Integer], narrow: List<i128>? }

@@ -1,11 +1,23 @@
 // A table that has passed its checks. Every command that shows exact values takes them from one of
 // these, and only this module can make one.
+import ./formulas
 import ./grid { Grid }
 import ./identities
 import ./murnaghan_nakayama
 import ./partition { Degree }
 
 pub type CharacterTable { pub readonly grid: Grid }
+  // Each row's dimension is the one that the hook length formula gives.
+  claim every row in 0..@grid.rows.size {
+    @grid.dimension(row) == formulas.hook_dimension(@grid.partitions[row])
+  }
+  // The rows are orthogonal.
+  claim every row in 0..@grid.rows.size {
+    every other in row..@grid.rows.size {
+      identities.inner_product(@grid.class_sizes(), @grid.rows[row], @grid.rows[other])
+        == if row == other { formulas.group_order(@grid.degree).value() } else { 0 }
+    }
+  }
 
 pub table Withheld | message: LogLine {
   wrong_dimension  | "a dimension differs from the hook length formula's"

@@ -9,6 +9,10 @@ import ./partition { Partition }
 
 // Returns the rows whose dimension isn't the one that the hook length formula gives.
 pub fn wrong_dimensions(grid: Grid) -> List<Size> {
+  claim every row in 0..grid.rows.size {
+    result.has(row) == (grid.dimension(row) != formulas.hook_dimension(grid.partitions[row]))
+  }
+
   var wrong = List<Size>()
   for row, shape in grid.partitions {
     if grid.dimension(row) != formulas.hook_dimension(shape) { wrong.push(row) }
@@ -17,40 +21,65 @@ pub fn wrong_dimensions(grid: Grid) -> List<Size> {
   wrong
 }
 
-// Two rows' *inner product* is the sum of their values' products over all the permutations. It has
-// to be the group's order for a row with itself, and 0 for different rows. Returns the pairs for
-// which it isn't, each with its earlier row first.
+// Two rows' *inner product* is the sum of their values' products over all the permutations.
+pub spec fn inner_product(class_sizes: [Integer], a: [Integer], b: [Integer]) -> Int {
+  arithmetic.weighted_sum(class_sizes, a, b, class_sizes.size)
+}
+
+// Returns the pairs of rows whose inner product is wrong, each with its earlier row first. It has
+// to be the group's order for a row with itself, and 0 for different rows.
 pub fn wrong_inner_products(grid: Grid) -> List<(Size, Size)> {
+  claim every row in 0..grid.rows.size {
+    every other in row..grid.rows.size {
+      product = inner_product(grid.class_sizes(), grid.rows[row], grid.rows[other])
+      expected = if row == other { formulas.group_order(grid.degree).value() } else { 0 }
+      result.has((row, other)) == (product != expected)
+    }
+  }
+
   order = formulas.group_order(grid.degree)
   class_sizes = grid.class_sizes()
   rows = grid.rows.map(row => Prepared(row))
-  partners =
-    parallel.filled_by(grid.rows.size, row => wrong_partners(rows, row, class_sizes, order))
-
-  var pairs = List<(Size, Size)>()
-  for row, others in partners {
-    for other in others { pairs.push((row, other)) }
-  }
-
-  pairs
+  as_pairs(parallel.filled_by(rows.size, row => wrong_partners(rows, row, class_sizes, order)))
 }
 
-fn wrong_partners(
-  rows: [Prepared],
-  row: Size,
-  class_sizes: [Integer],
-  order: Integer,
-) -> List<Size> {
-  weighted_values = arithmetic.pointwise(class_sizes, rows[row].values)
-  weighted = Prepared(weighted_values)
+fn wrong_partners(rows: [Prepared], row: Size, sizes: [Integer], order: Integer) -> List<Size> {
+  claim every other in row..rows.size {
+    product = inner_product(sizes, rows[row].values, rows[other].values)
+    result.has(other) == (product != if row == other { order.value() } else { 0 })
+  }
+
+  values = arithmetic.pointwise(sizes, rows[row].values)
+  weighted = Prepared(values)
   var wrong = List<Size>()
   for other in row..rows.size {
     product = weighted.dot(rows[other])
+    proof arithmetic.weigh_first(sizes, rows[row].values, values, rows[other].values, sizes.size)
+    proof product.equals_by_value(order)
     is_right = if other == row { product == order } else { product.is_zero() }
     if not is_right { wrong.push(other) }
   }
 
   wrong
+}
+
+fn as_pairs(partners: [List<Size>]) -> List<(Size, Size)> {
+  claim every row in 0..partners.size {
+    every other in 0..partners.size { result.has((row, other)) == partners[row].has(other) }
+  }
+
+  var pairs = List<(Size, Size)>()
+  for row, others in partners {
+    invariant every pair in pairs { pair.0 < partners.size and partners[pair.0].has(pair.1) }
+
+    for other in others {
+      invariant every pair in pairs { pair.0 < partners.size and partners[pair.0].has(pair.1) }
+
+      pairs.push((row, other))
+    }
+  }
+
+  pairs
 }
 
 // All that's wrong with one version's table.
