@@ -29,6 +29,16 @@ pub fn each_partition<E>(degree: Degree, visit: fn(Partition) fails E) {
 }
 
 pub fn list(degree: Degree) -> List<Partition> {
+  claim if succeeds {
+    every partition in result { partition.degree() == degree }
+  }
+
+  claim if succeeds {
+    every i in 1..result.size { result[i].parts < result[i - 1].parts }
+  }
+
+  claim if succeeds { result.size == count(degree).value() }
+
   var partitions = List<Partition>()
   each_partition(degree, partition => partitions.push(partition))
   partitions

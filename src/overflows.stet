@@ -6,9 +6,26 @@ import ./grid { Grid }
 
 pub data Difference { row: Size, column: Size, exact: Integer, old_value: Integer }
 
+spec fn is_real(difference: Difference, exact_grid: Grid, old_grid: Grid) -> Bool {
+  difference.exact != difference.old_value
+    and exact_grid.rows.get(difference.row)?.get(difference.column) == difference.exact
+    and old_grid.rows.get(difference.row)?.get(difference.column) == difference.old_value
+}
+
 // Returns the differences in reading order.
 pub fn locate(characters: CharacterTable, old_grid: Grid) -> List<Difference> {
   require old_grid.partitions == characters.grid.partitions
+
+  // Each difference is a real one, with the values that the two tables have there.
+  claim every difference in result { is_real(difference, characters.grid, old_grid) }
+
+  // No wrong entry is missed.
+  claim every row in 0..old_grid.rows.size {
+    every column in 0..old_grid.rows.size {
+      old_grid.rows[row][column] == characters.grid.rows[row][column]
+        or result.any(difference => difference.row == row and difference.column == column)
+    }
+  }
 
   var found = List<Difference>()
   for row, entries in characters.grid.rows {

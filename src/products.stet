@@ -16,21 +16,66 @@ pub NotACharacter is Shown {
   fn text(self) -> LogLine { "the decomposition is withheld, because {@message}" }
 }
 
+// The product of the first `count` factors' values on one class.
+spec fn product_at(grid: Grid, factors: [Size], column: Int, count: Int) -> Int {
+  if not (0 < count <= factors.size) { return 1 }
+  product_at(grid, factors, column, count - 1) * value_at(grid, factors[count - 1], column)
+}
+
+// The sum of the first `count` rows' values on one class, each taken as often as its multiplicity.
+spec fn sum_at(grid: Grid, multiplicities: [Nat], column: Int, count: Int) -> Int {
+  if not (0 < count <= multiplicities.size) { return 0 }
+  term = multiplicities[count - 1].value() * value_at(grid, count - 1, column)
+  sum_at(grid, multiplicities, column, count - 1) + term
+}
+
+spec fn value_at(grid: Grid, row: Int, column: Int) -> Int {
+  is_inside = 0 <= row < grid.rows.size and 0 <= column < grid.rows[row].size
+  if is_inside { grid.rows[row][column].value() } else { 0 }
+}
+
 // Returns how many times each row occurs in the product of the rows at these positions.
 pub fn decompose(characters: CharacterTable, factors: [Size]) -> List<Nat> {
   require factors.all(factor => factor < characters.grid.rows.size)
+
+  // A multiplicity is a Nat, so it's whole and not negative. On every class, the rows taken that
+  // many times add up to the product.
+  claim if succeeds {
+    grid = characters.grid
+    result.size == grid.rows.size and every column in 0..grid.rows.size {
+      sum_at(grid, result, column, result.size) == product_at(grid, factors, column, factors.size)
+    }
+  }
 
   multiplicities_in(characters.grid, multiply(characters.grid, factors))
 }
 
 fn multiply(grid: Grid, factors: [Size]) -> List<Integer> {
+  claim result.size == grid.rows.size
+  claim every column, value in result {
+    value.value() == product_at(grid, factors, column, factors.size)
+  }
+
   var product = List.filled(grid.rows.size, Integer.from_int(1))
-  for factor in factors { product = arithmetic.pointwise(product, grid.rows[factor]) }
+  for done, factor in factors {
+    invariant product.size == grid.rows.size
+    invariant every column, value in product {
+      value.value() == product_at(grid, factors, column, done)
+    }
+
+    product = arithmetic.pointwise(product, grid.rows[factor])
+  }
+
   product
 }
 
 // A row's multiplicity is its inner product with the values, divided by the group's order.
 fn multiplicities_in(grid: Grid, values: [Integer]) -> List<Nat> {
+  claim if succeeds { result.size == grid.rows.size }
+  claim if succeeds {
+    every column, value in values { sum_at(grid, result, column, result.size) == value.value() }
+  }
+
   order = formulas.group_order(grid.degree)
   weighted = arithmetic.pointwise(grid.class_sizes(), values)
   var multiplicities = List<Nat>()
@@ -49,8 +94,12 @@ fn multiplicities_in(grid: Grid, values: [Integer]) -> List<Nat> {
 }
 
 fn add_up(grid: Grid, multiplicities: [Nat], column: Size) -> Integer {
+  claim result.value() == sum_at(grid, multiplicities, column, multiplicities.size)
+
   var sum = Integer.from_int(0)
   for row, multiplicity in multiplicities {
+    invariant sum.value() == sum_at(grid, multiplicities, column, row)
+
     sum = sum.add(multiplicity.to_integer().mul(grid.rows[row][column]))
   }
 
