@@ -43,20 +43,39 @@ pub fn wrong_inner_products(grid: Grid) -> List<(Size, Size)> {
   as_pairs(parallel.filled_by(rows.size, row => wrong_partners(rows, row, class_sizes, order)))
 }
 
+spec fn is_wrong_pair(
+  rows: [Prepared],
+  row: Int,
+  other: Int,
+  sizes: [Integer],
+  order: Integer,
+) -> Bool {
+  expected = if row == other { order.value() } else { 0 }
+  0 <= row <= other < rows.size
+    and inner_product(sizes, rows[row].values, rows[other].values) != expected
+}
+
 fn wrong_partners(rows: [Prepared], row: Size, sizes: [Integer], order: Integer) -> List<Size> {
   claim every other in row..rows.size {
-    product = inner_product(sizes, rows[row].values, rows[other].values)
-    result.has(other) == (product != if row == other { order.value() } else { 0 })
+    result.has(other) == is_wrong_pair(rows, row, other, sizes, order)
   }
 
   values = arithmetic.pointwise(sizes, rows[row].values)
   weighted = Prepared(values)
   var wrong = List<Size>()
   for other in row..rows.size {
+    invariant every found in wrong { is_wrong_pair(rows, row, found, sizes, order) }
+    invariant every done in row..other {
+      wrong.has(done) or not is_wrong_pair(rows, row, done, sizes, order)
+    }
+
     product = weighted.dot(rows[other])
     proof arithmetic.weigh_first(sizes, rows[row].values, values, rows[other].values, sizes.size)
-    proof product.equals_by_value(order)
     is_right = if other == row { product == order } else { product.is_zero() }
+    prove is_right != is_wrong_pair(rows, row, other, sizes, order) by {
+      product.equals_by_value(order)
+    }
+
     if not is_right { wrong.push(other) }
   }
 
