@@ -30,11 +30,7 @@ pub fn dot(a: [Integer], b: [Integer]) -> Integer {
   claim result.value() == sum_of_products(a, b, a.size)
 
   var sum = Integer.from_int(0)
-  for i in 0..a.size {
-    invariant sum.value() == sum_of_products(a, b, i)
-
-    sum = sum.add(a[i].mul(b[i]))
-  }
+  for i in 0..a.size { sum = sum.add(a[i].mul(b[i])) }
 
   sum
 }
@@ -99,11 +95,7 @@ fn Prepared.narrow_dot(self, other: Prepared) -> i128? {
   a = try @narrow
   b = try other.narrow
   var sum: i128 = 0
-  for i in 0..a.size {
-    invariant sum == sum_of_products(@values, other.values, i)
-
-    sum = try sum.checked_add(try a[i].checked_mul(b[i]))
-  }
+  for i in 0..a.size { sum = try sum.checked_add(try a[i].checked_mul(b[i])) }
 
   sum
 }

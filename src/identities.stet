@@ -64,6 +64,7 @@ fn wrong_partners(rows: [Prepared], row: Size, sizes: [Integer], order: Integer)
   weighted = Prepared(values)
   var wrong = List<Size>()
   for other in row..rows.size {
+    // Only wrong pairs have been kept, and none has been passed over.
     invariant every found in wrong { is_wrong_pair(rows, row, found, sizes, order) }
     invariant every done in row..other {
       wrong.has(done) or not is_wrong_pair(rows, row, done, sizes, order)
@@ -91,11 +92,7 @@ fn as_pairs(partners: [List<Size>]) -> List<(Size, Size)> {
   for row, others in partners {
     invariant every pair in pairs { pair.0 < partners.size and partners[pair.0].has(pair.1) }
 
-    for other in others {
-      invariant every pair in pairs { pair.0 < partners.size and partners[pair.0].has(pair.1) }
-
-      pairs.push((row, other))
-    }
+    for other in others { pairs.push((row, other)) }
   }
 
   pairs

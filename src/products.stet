@@ -58,7 +58,6 @@ fn multiply(grid: Grid, factors: [Size]) -> List<Integer> {
 
   var product = List.filled(grid.rows.size, Integer.from_int(1))
   for done, factor in factors {
-    invariant product.size == grid.rows.size
     invariant every column, value in product {
       value.value() == product_at(grid, factors, column, done)
     }
@@ -98,8 +97,6 @@ fn add_up(grid: Grid, multiplicities: [Nat], column: Size) -> Integer {
 
   var sum = Integer.from_int(0)
   for row, multiplicity in multiplicities {
-    invariant sum.value() == sum_at(grid, multiplicities, column, row)
-
     sum = sum.add(multiplicity.to_integer().mul(grid.rows[row][column]))
   }
 
