@@ -14,3 +14,17 @@
    many times add up to the product.
 5. A listing has every partition of the number, once each.
 6. An overflow report names every entry that the old module gets wrong, and no other.
+
+## Other rules
+- N may be from 0 to 32,767, which is what the old listing's shorts hold. The one partition of 0 is
+  written `0`.
+- A table that certainly can't fit in the machine's memory is refused at once. One just below that
+  size may still run out of memory.
+- `partitions` prints as it goes. If the C listing turns out to be wrong, it stops with exit code 1,
+  after the lines that it has printed.
+- Faults in the old table are findings, so `check` and `overflows` still exit with 0. `check` exits
+  with 1 if the exact table fails.
+- `check` counts each pair of rows once, and includes each row with itself.
+- An overflow is an entry whose final value is wrong. A sum that wraps and then wraps back isn't one.
+  A wrong entry that wrapping doesn't account for is listed as `unexplained`.
+- `product` takes one row or more, all of the same N, and leaves out rows whose multiplicity is 0.
