@@ -13,6 +13,10 @@ pub fn wrong_dimensions(grid: Grid) -> List<Size> {
     result.has(row) == (grid.dimension(row) != formulas.hook_dimension(grid.partitions[row]))
   }
 
+  // They're rows of the table, in order and once each. `check` counts them and shows the first.
+  claim every row in result { row < grid.rows.size }
+  claim every i in 1..result.size { result[i - 1] < result[i] }
+
   var wrong = List<Size>()
   for row, shape in grid.partitions {
     if grid.dimension(row) != formulas.hook_dimension(shape) { wrong.push(row) }
@@ -37,6 +41,10 @@ pub fn wrong_inner_products(grid: Grid) -> List<(Size, Size)> {
     }
   }
 
+  // They're pairs of the table's rows, in order and once each.
+  claim every pair in result { pair.0 <= pair.1 < grid.rows.size }
+  claim every i in 1..result.size { result[i - 1] < result[i] }
+
   order = formulas.group_order(grid.degree)
   class_sizes = grid.class_sizes()
   rows = grid.rows.map(row => Prepared(row))
@@ -59,6 +67,9 @@ fn wrong_partners(rows: [Prepared], row: Size, sizes: [Integer], order: Integer)
   claim every other in row..rows.size {
     result.has(other) == is_wrong_pair(rows, row, other, sizes, order)
   }
+
+  claim every other in result { row <= other < rows.size }
+  claim every i in 1..result.size { result[i - 1] < result[i] }
 
   values = arithmetic.pointwise(sizes, rows[row].values)
   weighted = Prepared(values)
@@ -84,15 +95,30 @@ fn wrong_partners(rows: [Prepared], row: Size, sizes: [Integer], order: Integer)
 }
 
 fn as_pairs(partners: [List<Size>]) -> List<(Size, Size)> {
+  proved require every others in partners {
+    every i in 1..others.size { others[i - 1] < others[i] }
+  }
+
   claim every row in 0..partners.size {
     every other in 0..partners.size { result.has((row, other)) == partners[row].has(other) }
   }
 
+  claim every pair in result { pair.0 < partners.size and partners[pair.0].has(pair.1) }
+  claim every i in 1..result.size { result[i - 1] < result[i] }
+
   var pairs = List<(Size, Size)>()
   for row, others in partners {
-    invariant every pair in pairs { pair.0 < partners.size and partners[pair.0].has(pair.1) }
+    invariant every pair in pairs { pair.0 < row and partners[pair.0].has(pair.1) }
+    invariant every i in 1..pairs.size { pairs[i - 1] < pairs[i] }
 
-    for other in others { pairs.push((row, other)) }
+    for at, other in others {
+      invariant every i in 1..pairs.size { pairs[i - 1] < pairs[i] }
+      invariant if pairs.last() is some(last) {
+        if at == 0 { last.0 < row } else { last == (row, others[at - 1]) }
+      }
+
+      pairs.push((row, other))
+    }
   }
 
   pairs

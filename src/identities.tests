@@ -40,3 +40,10 @@ test "rows that have changed places are still orthogonal, but have the wrong dim
   expect wrong_inner_products(Grid { ..grid, rows }).is_empty()
   expect wrong_dimensions(Grid { ..grid, rows }) == [1, 2]
 }
+
+test "wrong pairs are listed in order, once each" {
+  one = Integer.from_int(1)
+  grid = with_error(with_error(calculate(3), 2, 2, one), 1, 2, one)
+  expect wrong_dimensions(grid) == [1, 2]
+  expect wrong_inner_products(grid) == [(0, 1), (0, 2), (1, 1), (1, 2), (2, 2)]
+}

@@ -12,7 +12,6 @@ spec fn is_real(difference: Difference, exact_grid: Grid, old_grid: Grid) -> Boo
     and old_grid.rows.get(difference.row)?.get(difference.column) == difference.old_value
 }
 
-// Returns the differences in reading order.
 pub fn locate(characters: CharacterTable, old_grid: Grid) -> List<Difference> {
   require old_grid.partitions == characters.grid.partitions
 
@@ -25,6 +24,11 @@ pub fn locate(characters: CharacterTable, old_grid: Grid) -> List<Difference> {
       old_grid.rows[row][column] == characters.grid.rows[row][column]
         or result.any(difference => difference.row == row and difference.column == column)
     }
+  }
+
+  // They're in reading order, so none is listed or counted twice.
+  claim every i in 1..result.size {
+    (result[i - 1].row, result[i - 1].column) < (result[i].row, result[i].column)
   }
 
   var found = List<Difference>()
