@@ -132,6 +132,10 @@ pub data Audit {
 }
 
 pub fn audit(grid: Grid) -> Audit {
+  claim result.partitions == grid.partitions
+  claim result.wrong_dimensions == wrong_dimensions(grid)
+  claim result.wrong_inner_products == wrong_inner_products(grid)
+
   Audit {
     partitions: grid.partitions,
     wrong_dimensions: wrong_dimensions(grid),
@@ -140,5 +144,7 @@ pub fn audit(grid: Grid) -> Audit {
 }
 
 pub fn Audit.is_clean(self) -> Bool {
+  claim result == (@wrong_dimensions.size + @wrong_inner_products.size == 0)
+
   @wrong_dimensions.is_empty() and @wrong_inner_products.is_empty()
 }

@@ -3,7 +3,7 @@ import cli
 import error
 import io
 import ./character_table { CharacterTable }
-import ./identities
+import ./identities { Audit }
 import ./listing
 import ./murnaghan_nakayama
 import ./old_table
@@ -28,6 +28,8 @@ type Factors = Shapes
 Command is cli.Cli
 
 fn run(command: Command, print: fn([u8]) fails io.Error) {
+  claim if succeeds and command is :check(degree) { check_versions(degree, _) returned _ }
+
   match command {
     :partitions(degree) => listing.each_partition(degree, partition => print("{partition}\n"))
     :table(degree) => reports.print_table(CharacterTable.of_degree(degree), print)
@@ -37,10 +39,34 @@ fn run(command: Command, print: fn([u8]) fails io.Error) {
   }
 }
 
-// A fault in the old table is what the user came to find, so only one in the exact table fails.
 fn check_versions(degree: Degree, print: fn([u8]) fails io.Error) {
+  // Each version is reported with the audit of its own table.
+  claim before reports.print_audit(version, audit, _) {
+    if version == "old" {
+      any old_table.calculate(n) returned grid { n == degree and audit == identities.audit(grid) }
+    } else {
+      any murnaghan_nakayama.calculate(n) returned grid {
+        n == degree and audit == identities.audit(grid)
+      }
+    }
+  }
+
+  // It only succeeds if the exact table satisfies both identities.
+  claim if succeeds {
+    any murnaghan_nakayama.calculate(n) returned grid {
+      n == degree
+        and identities.wrong_dimensions(grid).is_empty()
+        and identities.wrong_inner_products(grid).is_empty()
+    }
+  }
+
   old_audit = identities.audit(old_table.calculate(degree))
   exact_audit = identities.audit(murnaghan_nakayama.calculate(degree))
+  report_audits(old_audit, exact_audit, print)
+}
+
+// A fault in the old table is what the user came to find, so only one in the exact table fails.
+fn report_audits(old_audit: Audit, exact_audit: Audit, print: fn([u8]) fails io.Error) {
   reports.print_audit("old", old_audit, print)
   reports.print_audit("exact", exact_audit, print)
   if not exact_audit.is_clean() { fail error.other("the exact table fails its checks") }
@@ -61,6 +87,9 @@ fn show_product(factors: Factors, print: fn([u8]) fails io.Error) {
 }
 
 fn main() -> u8 {
+  // A command that fails always ends with exit code 1.
+  claim if run failed _ { result == 1 }
+
   command = cli.read<Command>("chartab") catch e { return cli.report(e) }
   io.with_stdout(print => run(command, print)) catch e { return io.report(1, "chartab: {e}") }
   0

@@ -57,6 +57,32 @@ test "at 14, the old version fails both checks" with scenarios {
   ])
 }
 
+test "at 15, the old version's faults are all counted" with scenarios {
+  expect_output("check 15", [
+    "old dimensions: 92 of 176 wrong, first in row 9,3,2,1",
+    "old inner products: 12006 of 15576 wrong, first between rows 15 and 9,3,2,1",
+    "exact dimensions: 0 of 176 wrong",
+    "exact inner products: 0 of 15576 wrong",
+  ])
+}
+
+// The exact table has no faults, so these are made up.
+test "one fault of either kind in the exact table fails the check, after it's reported" {
+  clean = identities.audit(murnaghan_nakayama.calculate(3))
+  (faulty, line) = each(
+    (Audit { ..clean, wrong_dimensions: [1] }, "exact dimensions: 1 of 3 wrong, first in row 2,1"),
+    (
+      Audit { ..clean, wrong_inner_products: [(0, 2)] },
+      "exact inner products: 1 of 6 wrong, first between rows 3 and 1^3",
+    ),
+  )
+
+  var printed = List<u8>()
+  expect report_audits(clean, faulty, text => printed.extend(text)) fails error.Error { .. }
+  expect printed.contains("\n{line}\n")
+  expect report_audits(faulty, clean, _ => {}) succeeds
+}
+
 test "a small table has no overflows" with scenarios {
   expect_output("overflows 6", ["old entries: 0 of 121 wrong"])
 }
