@@ -4,6 +4,7 @@
 // partition of the number, each sorts below the one listed before it, and there are as many as
 // there should be, then the listing has every partition once.
 import big
+import ./enumeration
 import ./legacy { Legacy }
 import ./partition { Degree, Part, Partition }
 
@@ -64,11 +65,26 @@ fn from_shorts(shorts: [i16]) -> Partition? {
 
 // Counts the partitions of a number without listing them.
 pub fn count(degree: Degree) -> big.Nat {
+  claim result.value() == enumeration.partitions(degree).size
+
   // How many ways there are to make each total from the sizes of part that have been tried.
   var ways = List.filled(degree + 1, big.Nat.zero())
   ways[0] = big.Nat.from_u64(1)
   for part in 1..=degree {
-    for total in part..=degree { ways[total] = ways[total].add(ways[total - part]) }
+    invariant ways.size == degree + 1
+    invariant every total in 0..ways.size {
+      ways[total].value() == enumeration.with_parts_up_to(total, part - 1).size
+    }
+
+    for total in part..=degree {
+      invariant ways.size == degree + 1
+      invariant every other in 0..ways.size {
+        largest = if other < total { part } else { part - 1 }
+        ways[other].value() == enumeration.with_parts_up_to(other, largest).size
+      }
+
+      ways[total] = ways[total].add(ways[total - part])
+    }
   }
 
   ways[degree]
