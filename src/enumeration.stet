@@ -67,3 +67,18 @@ proof fn descends(total: Int, largest: Int) {
   prove every parts in others { parts.size > 0 and parts[0] < largest }
   prove is_descending(first + others)
 }
+
+// A descending list of a number's partitions, if it's long enough, can only be all of them.
+pub proof fn is_complete(listing: [[Int]], total: Int) {
+  require every parts in listing { is_partition_of(parts, total, total) }
+  require is_descending(listing), listing.size == partitions(total).size
+  claim listing == partitions(total)
+
+  descends(total, total)
+  prove every parts in listing { partitions(total).has(parts) } by {
+    none_is_missed(parts, total, total)
+  }
+
+  pigeonhole(listing, parts => parts, partitions(total))
+  same_members_sorted(listing, partitions(total), (a, b) => b < a)
+}

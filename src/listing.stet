@@ -19,14 +19,51 @@ pub WrongListing is Shown {
 // Passes on each partition as it's found, so a listing of any length takes little memory. One that
 // was left out is only noticed at the end.
 pub fn each_partition<E>(degree: Degree, visit: fn(Partition) fails E) {
+  // Even if it fails later, it only passes on partitions of the number, in order and once each.
+  claim before pass_on(partition, _) {
+    partition.degree() == degree
+      and every pass_on(earlier, _) returned _ { partition.parts < earlier.parts }
+  }
+
+  // It only succeeds if it has passed on all of them.
+  claim if succeeds {
+    every parts in enumeration.partitions(degree) {
+      any pass_on(partition, _) returned _ { partition.parts == parts }
+    }
+  }
+
   var next: Partition? = Partition.one_part(degree), listed: u64 = 0
+  spec var seen: [[Int]] = []
   while next is some(partition) {
-    visit(partition)
+    invariant seen.size == listed and enumeration.is_descending(seen)
+    invariant every parts in seen { enumeration.is_partition_of(parts, degree, degree) }
+    invariant every parts in seen {
+      any pass_on(passed, _) returned _ { passed.parts == parts }
+    }
+
+    invariant if next is some(upcoming) {
+      upcoming.degree() == degree
+        and (every parts in seen { upcoming.parts < parts })
+        and every pass_on(earlier, _) returned _ { upcoming.parts < earlier.parts }
+    }
+
+    pass_on(partition, visit)
+    spec seen = seen + [partition.parts]
     listed += 1
     next = successor(partition)
   }
 
   if count(degree).to_u64() != listed { fail WrongListing { degree } }
+  proof enumeration.is_complete(seen, degree)
+}
+
+// A claim can't name a callback's calls, so they all go through this.
+fn pass_on<E>(partition: Partition, visit: fn(Partition) fails E) { visit(partition) }
+
+// Whether these are all the partitions of the number, once each and in order.
+pub spec fn is_listing(shapes: [Partition], degree: Int) -> Bool {
+  all = enumeration.partitions(degree)
+  shapes.size == all.size and every i in 0..all.size { shapes[i].parts == all[i] }
 }
 
 pub fn list(degree: Degree) -> List<Partition> {
@@ -39,9 +76,12 @@ pub fn list(degree: Degree) -> List<Partition> {
   }
 
   claim if succeeds { result.size == count(degree).value() }
+  claim if succeeds { is_listing(result, degree) }
 
   var partitions = List<Partition>()
   each_partition(degree, partition => partitions.push(partition))
+  spec listed: [[Int]] = partitions.map(partition => partition.parts)
+  proof enumeration.is_complete(listed, degree)
   partitions
 }
 

@@ -28,6 +28,10 @@ type Factors = Shapes
 Command is cli.Cli
 
 fn run(command: Command, print: fn([u8]) fails io.Error) {
+  claim if succeeds and command is :partitions(degree) {
+    listing.each_partition(degree, _) returned _
+  }
+
   claim if succeeds and command is :check(degree) { check_versions(degree, _) returned _ }
 
   match command {

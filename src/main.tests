@@ -153,6 +153,34 @@ test "no table is printed from a wrong listing" {
   }
 }
 
+const wrong_listing_of_4 = "chartab: the old module's listing of the partitions of 4 is wrong"
+
+// `answer_next` replaces the C code's first answer, which should be [3, 1].
+test "a repeat, or something that isn't a partition of the number, is never listed" {
+  Legacy.next_partition.answer_next(each([4], [1, 3], [3, 1, 0], [3, 2, -1], [3, 2], [3], []))
+  expect run_directly(["partitions", "4"])
+    == CommandResult { exit_code: 1, stdout: "4\n", stderr: wrong_listing_of_4 }
+}
+
+test "a listing that skips a partition fails at its end" {
+  Legacy.next_partition.answer_next(some([2, 2]))
+  expect run_directly(["partitions", "4"])
+    == CommandResult { exit_code: 1, stdout: "4\n2^2\n2,1^2\n1^4\n", stderr: wrong_listing_of_4 }
+}
+
+test "a listing that ends early fails" {
+  Legacy.next_partition.answer_next(none)
+  expect run_directly(["partitions", "4"])
+    == CommandResult { exit_code: 1, stdout: "4\n", stderr: wrong_listing_of_4 }
+}
+
+test "a listing stops where it goes out of order" {
+  Legacy.next_partition.answer_next(some([2, 2]))
+  Legacy.next_partition.answer_next(some([3, 1]))
+  expect run_directly(["partitions", "4"])
+    == CommandResult { exit_code: 1, stdout: "4\n2^2\n", stderr: wrong_listing_of_4 }
+}
+
 test "an old value that wrapping doesn't explain is marked" {
   Legacy.column.answer_next([1, 7])
   expect run_directly(["overflows", "2"]).stdout == """
