@@ -5,8 +5,11 @@ import ./grid { Grid }
 import ./identities
 import ./murnaghan_nakayama
 import ./partition { Degree }
+import ./theory
 
 pub type CharacterTable { pub readonly grid: Grid }
+  // It has every partition's row and column, and each entry is the true character value.
+  claim theory.is_table(@grid)
   // Each row's dimension is the one that the hook length formula gives.
   claim every row in 0..@grid.rows.size {
     @grid.dimension(row) == formulas.hook_dimension(@grid.partitions[row])
@@ -29,11 +32,14 @@ pub Withheld is Shown {
 }
 
 pub fn CharacterTable.of_degree(degree: Degree) -> CharacterTable {
-  CharacterTable.release(murnaghan_nakayama.calculate(degree))
+  claim if succeeds { result.grid.degree == degree }
+
+  grid = murnaghan_nakayama.calculate(degree)
+  check_identities(grid)
+  CharacterTable { grid }
 }
 
-fn CharacterTable.release(take grid: Grid) -> CharacterTable {
+fn check_identities(grid: Grid) {
   if not identities.wrong_dimensions(grid).is_empty() { fail Withheld.wrong_dimension }
   if not identities.wrong_inner_products(grid).is_empty() { fail Withheld.not_orthogonal }
-  CharacterTable { grid }
 }

@@ -20,9 +20,32 @@ pub fn Grid.from_columns(
   take partitions: List<Partition>,
   take columns: List<List<Integer>>,
 ) -> Grid {
+  proved require columns.size == partitions.size
+  proved require every column in columns { column.size == partitions.size }
+  claim result.degree == degree and result.partitions == old partitions
+  claim every row in 0..result.rows.size {
+    every column in 0..result.rows.size { result.rows[row][column] == (old columns)[column][row] }
+  }
+
   var rows = List.filled(partitions.size, List<Integer>())
-  for column in take columns {
-    for row, entry in take column { rows[row].push(entry) }
+  for done, column in take columns {
+    invariant rows.size == partitions.size
+    invariant every at in 0..rows.size {
+      rows[at].size == done and every i in 0..done { rows[at][i] == (old columns)[i][at] }
+    }
+
+    for row, entry in take column {
+      invariant rows.size == partitions.size
+      invariant every at in 0..rows.size {
+        rows[at].size == if at < row { done + 1 } else { done }
+      }
+
+      invariant every at in 0..rows.size {
+        every i in 0..rows[at].size { rows[at][i] == (old columns)[i][at] }
+      }
+
+      rows[row].push(entry)
+    }
   }
 
   Grid { degree, partitions, rows }

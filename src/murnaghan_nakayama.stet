@@ -3,19 +3,31 @@
 // To find a shape's value on a class, remove a strip as long as the class's first cycle in every
 // possible way. Add up the values of what's left on the other cycles, with the sign reversed for a
 // strip of odd height. The empty shape's value is 1.
+part proofs/murnaghan_nakayama
+
 import big { Integer }
 import parallel
 import ./capacity
+import ./diagrams
+import ./enumeration
 import ./grid { Grid }
 import ./listing
 import ./partition { Degree, Part, Partition }
 import ./strips
+import ./theory
 
 pub fn calculate(degree: Degree) -> Grid {
+  claim if succeeds { result.degree == degree and theory.is_table(result) }
+
   capacity.check_room(degree)
 
   var listings = List<List<Partition>>()
-  for size in 0..=degree { listings.push(listing.list(size)) }
+  for size in 0..=degree {
+    invariant listings.size == size
+    invariant every smaller, shapes in listings { listing.is_listing(shapes, smaller) }
+
+    listings.push(listing.list(size))
+  }
 
   rule = Rule.new(listings)
   columns = parallel.map(listings[degree], cycles => rule.column(cycles.parts))
@@ -28,13 +40,26 @@ data Term { rest: Size, is_negative: Bool }
 // Every column removes strips from the same shapes, so the strips are only found once. The key is
 // the shapes' size and the strips' length, and the value has the terms for each shape in order.
 type Rule { terms: Map<(Int, Int), List<List<Term>>> }
+  claim every key, terms in @terms { are_terms_of_all(terms, key.0, key.1) }
 
 // `listings` has the partitions of 0, 1, 2 and so on.
 fn Rule.new(listings: [List<Partition>]) -> Rule {
+  proved require every size, shapes in listings { listing.is_listing(shapes, size) }
+
   var positions = Map<Partition, Size>(), terms = Map<(Int, Int), List<List<Term>>>()
   for size, shapes in listings {
-    for position, shape in shapes { positions[shape] = position }
+    invariant are_positions(positions)
+    invariant every key, found in terms { are_terms_of_all(found, key.0, key.1) }
+
+    for position, shape in shapes {
+      invariant are_positions(positions)
+
+      positions[shape] = position
+    }
+
     for length in 1..=size {
+      invariant every key, found in terms { are_terms_of_all(found, key.0, key.1) }
+
       terms[(size, length)] = parallel.map(shapes, shape => terms_of(shape, length, positions))
     }
   }
@@ -43,22 +68,50 @@ fn Rule.new(listings: [List<Partition>]) -> Rule {
 }
 
 fn terms_of(shape: Partition, length: Part, positions: Map<Partition, Size>) -> List<Term> {
-  strips.removals(shape, length).map(removal => Term {
+  proved require are_positions(positions)
+  claim are_terms_of(result, shape.parts, length)
+
+  removals = strips.removals(shape, length)
+  terms = removals.map(removal => Term {
     rest: positions.get(removal.rest) else panic("every smaller shape has been listed"),
     is_negative: removal.height % 2 == 1,
   })
+
+  spec smaller = enumeration.partitions(shape.parts.sum() - length)
+  prove every i, removal in removals { smaller.get(terms[i].rest) == removal.rest.parts }
+  prove every i in 0..smaller.size {
+    if diagrams.is_strip(shape.parts, smaller[i]) { terms.any(term => term.rest == i) }
+  } by {
+    enumeration.has_each_once(smaller[i], shape.parts.sum() - length)
+    if removals.find_where(removal => removal.rest.parts == smaller[i]) is some(at) {
+      prove terms[at].rest == i
+    }
+  }
+
+  terms
 }
 
 // Returns the values on one class, for all the shapes of its size at once. That way no smaller
 // shape's value is calculated twice.
 fn Rule.column(self, cycles: [Part]) -> List<Integer> {
+  claim theory.is_column(result, cycles)
+
   length = cycles.first() else return [Integer.from_int(1)]
   smaller = @column(cycles[1..])
   shapes = @terms.get((cycles.sum(), length)) else panic("the rule covers every smaller size")
+  spec all = enumeration.partitions(cycles.sum())
+  prove every i in 0..shapes.size {
+    total_of(shapes[i], smaller) == theory.character(all[i], cycles)
+  } by {
+    terms_give_value(shapes[i], all[i], cycles, smaller)
+  }
+
   shapes.map(terms => signed_sum(terms, smaller))
 }
 
 fn signed_sum(terms: [Term], values: [Integer]) -> Integer {
+  claim result.value() == total_of(terms, values)
+
   var sum = Integer.from_int(0)
   for term in terms {
     sum = if term.is_negative { sum.sub(values[term.rest]) } else { sum.add(values[term.rest]) }

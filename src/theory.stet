@@ -1,0 +1,38 @@
+// What a true character value is, for claims to refer to. None of this is built into the program.
+import big { Integer }
+import ./diagrams
+import ./enumeration
+import ./grid { Grid }
+import ./listing
+
+// A shape's value on the class with these cycles, by the Murnaghan-Nakayama rule as textbooks give
+// it. The sum is over every diagram that's smaller by the first cycle's length.
+pub spec fn character(shape: [Int], cycles: [Int]) -> Int {
+  decreases cycles.size
+
+  length = cycles.first() else return 1
+  enumeration.partitions(shape.sum() - length)
+    .sum(rest => sign(shape, rest) * character(rest, cycles[1..]))
+}
+
+// Only a border strip counts, and one of odd height counts negatively.
+pub spec fn sign(shape: [Int], rest: [Int]) -> Int {
+  if not diagrams.is_strip(shape, rest) { return 0 }
+  if diagrams.height(shape, rest) % 2 == 0 { 1 } else { -1 }
+}
+
+// Whether these are the values on one class of all the shapes of its size, in the listing's order.
+pub spec fn is_column(values: [Integer], cycles: [Int]) -> Bool {
+  shapes = enumeration.partitions(cycles.sum())
+  values.size == shapes.size
+    and every row in 0..shapes.size { values[row].value() == character(shapes[row], cycles) }
+}
+
+// Whether the grid has a row and a column for each partition of its degree, and only true values.
+pub spec fn is_table(grid: Grid) -> Bool {
+  listing.is_listing(grid.partitions, grid.degree) and every row, shape in grid.partitions {
+    every column, cycles in grid.partitions {
+      grid.rows[row][column].value() == character(shape.parts, cycles.parts)
+    }
+  }
+}
