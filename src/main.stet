@@ -32,6 +32,7 @@ fn run(command: Command, print: fn([u8]) fails io.Error) {
     listing.each_partition(degree, _) returned _
   }
 
+  claim before reports.print_table(shown, _) { command == :table(shown.grid.degree) }
   claim if succeeds and command is :check(degree) { check_versions(degree, _) returned _ }
 
   match command {
@@ -77,12 +78,34 @@ fn report_audits(old_audit: Audit, exact_audit: Audit, print: fn([u8]) fails io.
 }
 
 fn show_overflows(degree: Degree, print: fn([u8]) fails io.Error) {
+  // What's reported is all that differs between the two tables of this number.
+  claim before reports.print_differences(shapes, reported, _) {
+    any CharacterTable.of_degree(n) returned exact {
+      any old_table.calculate(m) returned old_grid {
+        n == degree
+          and m == degree
+          and shapes == exact.grid.partitions
+          and reported == overflows.locate(exact, old_grid)
+      }
+    }
+  }
+
   characters = CharacterTable.of_degree(degree)
   differences = overflows.locate(characters, old_table.calculate(degree))
   reports.print_differences(characters.grid.partitions, differences, print)
 }
 
 fn show_product(factors: Factors, print: fn([u8]) fails io.Error) {
+  // What's printed is the decomposition of just the rows that were named.
+  claim before reports.print_decomposition(shown, multiplicities, _) {
+    any products.decompose(used, positions) returned found {
+      used == shown
+        and found == multiplicities
+        and positions.size == factors.size
+        and every i, factor in factors { shown.grid.partitions.get(positions[i]) == factor }
+    }
+  }
+
   characters = CharacterTable.of_degree(factors[0].degree())
   rows = factors.map(
     shape => Size(characters.grid.partitions.find(shape) else panic("every partition is listed"))

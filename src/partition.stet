@@ -26,7 +26,11 @@ pub fn Partition.one_part(degree: Degree) -> Partition {
 pub fn Partition.degree(self) -> Degree { @parts.sum() }
 
 // The parts as the old module takes them.
-pub fn Partition.shorts(self) -> List<i16> { @parts.map(part => i16(part)) }
+pub fn Partition.shorts(self) -> List<i16> {
+  claim result.size == @parts.size and every i in 0..result.size { result[i] == @parts[i] }
+
+  @parts.map(part => i16(part))
+}
 
 // A run of equal parts.
 pub data Run { part: Part, count: Size }
