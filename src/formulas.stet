@@ -3,9 +3,12 @@
 import big { Integer }
 import ./arithmetic
 import ./partition { Degree, Partition }
+import ./theory
 
 // The number of permutations of `degree` objects.
 pub fn group_order(degree: Degree) -> Integer {
+  claim result.value() == theory.factorial(degree)
+
   var order = Integer.from_int(1)
   for factor in 1..=degree { order = order.mul_int(factor) }
   order
@@ -13,9 +16,17 @@ pub fn group_order(degree: Degree) -> Integer {
 
 // The hook length formula. A box's hook is the box itself and those to its right or below it.
 pub fn hook_dimension(shape: Partition) -> Integer {
+  claim result.value() * theory.hook_product(shape.parts, shape.parts.size)
+    == theory.factorial(shape.degree())
+
   var hooks = Integer.from_int(1)
   for line, length in shape.parts {
+    invariant hooks.value() == theory.hook_product(shape.parts, line)
+
     for box in 0..length {
+      invariant hooks.value()
+        == theory.hook_product(shape.parts, line) * theory.hooks_in_line(shape.parts, line, box)
+
       below = shape.parts[line + 1..].count(lower => lower > box)
       hooks = hooks.mul_int(length - box + below)
     }
@@ -26,10 +37,15 @@ pub fn hook_dimension(shape: Partition) -> Integer {
 
 // The number of permutations whose cycles have these lengths.
 pub fn class_size(cycles: Partition) -> Integer {
+  claim result.value() * theory.centralizer_order(cycles.parts) == theory.factorial(cycles.degree())
+
   // The permutations that commute with one of them can turn each cycle, and swap equal cycles.
   var commuting = Integer.from_int(1)
-  for run in cycles.runs() {
-    for swapped in 1..=run.count { commuting = commuting.mul_int(run.part).mul_int(swapped) }
+  for at, length in cycles.parts {
+    invariant commuting.value() == theory.centralizer_order(cycles.parts[..at])
+
+    swapped = cycles.parts[..=at].count(other => other == length)
+    commuting = commuting.mul_int(length).mul_int(swapped)
   }
 
   order_divided_by(cycles.degree(), commuting)

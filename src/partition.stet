@@ -33,9 +33,9 @@ pub fn Partition.shorts(self) -> List<i16> {
 }
 
 // A run of equal parts.
-pub data Run { part: Part, count: Size }
+data Run { part: Part, count: Size }
 
-pub fn Partition.runs(self) -> List<Run> {
+fn Partition.runs(self) -> List<Run> {
   @parts.chunks_by(part => part).map(equal => Run { part: equal[0], count: equal.size })
 }
 

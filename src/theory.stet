@@ -36,3 +36,29 @@ pub spec fn is_table(grid: Grid) -> Bool {
     }
   }
 }
+
+pub spec fn factorial(n: Int) -> Int {
+  if n <= 0 { 1 } else { factorial(n - 1) * n }
+}
+
+// The product of the hook lengths of all the boxes in the first `lines` lines.
+pub spec fn hook_product(shape: [Int], lines: Int) -> Int {
+  if lines <= 0 { return 1 }
+  last = lines - 1
+  hook_product(shape, last) * hooks_in_line(shape, last, diagrams.line(shape, last))
+}
+
+// The same, for the first `boxes` boxes of one line.
+pub spec fn hooks_in_line(shape: [Int], line: Int, boxes: Int) -> Int {
+  if not (0 <= line < shape.size and boxes > 0) { return 1 }
+  to_the_right = shape[line] - boxes
+  below = shape[line + 1..].count(lower => lower >= boxes)
+  hooks_in_line(shape, line, boxes - 1) * (1 + to_the_right + below)
+}
+
+// How many permutations commute with one that has these cycles: the product of k^m * m!, where m
+// cycles have the length k. So the mth cycle of length k gives the factor k * m.
+pub spec fn centralizer_order(cycles: [Int]) -> Int {
+  length = cycles.last() else return 1
+  centralizer_order(cycles[..cycles.size - 1]) * length * cycles.count_of(length)
+}
