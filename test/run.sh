@@ -18,3 +18,12 @@ for command in table check overflows product; do
   "$PROGRAM" $command 32767 > out 2> err || code=$?
   expect_equal "$code $(cat out err)" "1 chartab: the table of 32767 wouldn't fit in this machine's memory"
 done
+
+# An answer that couldn't be written isn't a success.
+if [ -w /dev/full ]; then
+  for command in partitions table check overflows product; do
+    code=0
+    "$PROGRAM" $command 4 > /dev/full 2> err || code=$?
+    expect_equal "$command $code" "$command 1"
+  done
+fi

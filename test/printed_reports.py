@@ -1,0 +1,52 @@
+#!/usr/bin/env python3
+"""Works out what the built program, $PROGRAM, should print for check and for a huge product."""
+import math
+import os
+import subprocess
+import sys
+
+
+def run(*arguments):
+    return subprocess.check_output([os.environ["PROGRAM"], *arguments], text=True).splitlines()
+
+
+def summary(version, what, wrong, total, place):
+    first = f", first {place} {wrong[0]}" if wrong else ""
+    return f"{version} {what}: {len(wrong)} of {total} wrong{first}"
+
+
+def audit(version, rows, exact_rows, sizes, order):
+    shapes = list(rows)
+    dimensions = [shape for shape in shapes if rows[shape][-1] != exact_rows[shape][-1]]
+    pairs = [(a, b) for at, a in enumerate(shapes) for b in shapes[at:]]
+    products = [
+        f"{a} and {b}"
+        for a, b in pairs
+        if sum(size * x * y for size, x, y in zip(sizes, rows[a], rows[b])) != order * (a == b)
+    ]
+    return [
+        summary(version, "dimensions", dimensions, len(shapes), "in row"),
+        summary(version, "inner products", products, len(pairs), "between rows"),
+    ]
+
+
+# The old module's values are the exact ones in 16 bits, as the overflow reports show.
+for n in range(13, 18):
+    _, (_, *sizes), *lines = (line.split() for line in run("table", str(n)))
+    sizes = [int(size) for size in sizes]
+    exact = {shape: [int(entry) for entry in entries] for shape, *entries in lines}
+    old = {shape: [(x + 32768) % 65536 - 32768 for x in row] for shape, row in exact.items()}
+    order = math.factorial(n)
+    expected = audit("old", old, exact, sizes, order) + audit("exact", exact, exact, sizes, order)
+    assert run("check", str(n)) == expected, n
+
+# The row 2,1 is -1, 0, 2. These multiplicities have over 6,000 digits, and all must be printed.
+if hasattr(sys, "set_int_max_str_digits"):
+    sys.set_int_max_str_digits(0)
+power = 20_000
+outer, middle = str((2**power + 2) // 6), str((2**power - 1) // 3)
+assert [line.split() for line in run("product", *["2,1"] * power)[1:]] == [
+    ["3", outer, "1"],
+    ["2,1", middle, "2"],
+    ["1^3", outer, "1"],
+]
