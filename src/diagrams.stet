@@ -63,8 +63,5 @@ pub proof fn lines_fix_the_strip(shape: [Int], a: [Int], b: [Int], top: Int, bot
 
   measure(shape, a, top, bottom)
   measure(shape, b, top, bottom)
-  prove every at in 0..shape.size { line(a, at) == line(b, at) }
   prove line(a, b.size) == 0 and line(b, a.size) == 0
-  prove a.size == b.size
-  prove every at in 0..a.size { a[at] == b[at] } by { prove line(a, at) == line(b, at) }
 }

@@ -42,12 +42,8 @@ proof fn none_is_missed(parts: [Int], total: Int, largest: Int) {
   claim with_parts_up_to(total, largest).has(parts)
 
   if parts.size == 0 { return }
-  prove parts[1..].sum() >= 0
-  prove parts == [parts[0]] + parts[1..]
-  prove every i in 0..parts.size { parts[i] <= parts[0] }
   if parts[0] == largest {
     none_is_missed(parts[1..], total - largest, largest)
-    prove with_parts_up_to(total - largest, largest).map(rest => [largest] + rest).has(parts)
   } else {
     none_is_missed(parts, total, largest - 1)
   }
@@ -61,11 +57,8 @@ proof fn descends(total: Int, largest: Int) {
   descends(total - largest, largest)
   descends(total, largest - 1)
   first = with_parts_up_to(total - largest, largest).map(rest => [largest] + rest)
-  others = with_parts_up_to(total, largest - 1)
   prove is_descending(first)
   prove every parts in first { parts.size > 0 and parts[0] == largest }
-  prove every parts in others { parts.size > 0 and parts[0] < largest }
-  prove is_descending(first + others)
 }
 
 // A descending list of a number's partitions, if it's long enough, can only be all of them.

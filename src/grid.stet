@@ -29,19 +29,13 @@ pub fn Grid.from_columns(
 
   var rows = List.filled(partitions.size, List<Integer>())
   for done, column in take columns {
-    invariant rows.size == partitions.size
     invariant every at in 0..rows.size {
       rows[at].size == done and every i in 0..done { rows[at][i] == (old columns)[i][at] }
     }
 
     for row, entry in take column {
-      invariant rows.size == partitions.size
       invariant every at in 0..rows.size {
         rows[at].size == if at < row { done + 1 } else { done }
-      }
-
-      invariant every at in 0..rows.size {
-        every i in 0..rows[at].size { rows[at][i] == (old columns)[i][at] }
       }
 
       rows[row].push(entry)

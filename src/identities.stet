@@ -75,8 +75,10 @@ fn wrong_partners(rows: [Prepared], row: Size, sizes: [Integer], order: Integer)
   weighted = Prepared(values)
   var wrong = List<Size>()
   for other in row..rows.size {
-    // Only wrong pairs have been kept, and none has been passed over.
+    // Only wrong pairs have been kept.
     invariant every found in wrong { is_wrong_pair(rows, row, found, sizes, order) }
+
+    // None has been passed over. A fresh search has failed to find the proof without this.
     invariant every done in row..other {
       wrong.has(done) or not is_wrong_pair(rows, row, done, sizes, order)
     }
@@ -112,7 +114,6 @@ fn as_pairs(partners: [List<Size>]) -> List<(Size, Size)> {
     invariant every i in 1..pairs.size { pairs[i - 1] < pairs[i] }
 
     for at, other in others {
-      invariant every i in 1..pairs.size { pairs[i - 1] < pairs[i] }
       invariant if pairs.last() is some(last) {
         if at == 0 { last.0 < row } else { last == (row, others[at - 1]) }
       }

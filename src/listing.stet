@@ -80,8 +80,9 @@ pub fn list(degree: Degree) -> List<Partition> {
 
   var partitions = List<Partition>()
   each_partition(degree, partition => partitions.push(partition))
-  spec listed: [[Int]] = partitions.map(partition => partition.parts)
-  proof enumeration.is_complete(listed, degree)
+
+  // Each is a partition of the number, they descend, and there are enough, so none is missing.
+  proof enumeration.is_complete(partitions.map(partition => partition.parts), degree)
   partitions
 }
 
@@ -111,13 +112,11 @@ pub fn count(degree: Degree) -> big.Nat {
   var ways = List.filled(degree + 1, big.Nat.zero())
   ways[0] = big.Nat.from_u64(1)
   for part in 1..=degree {
-    invariant ways.size == degree + 1
     invariant every total in 0..ways.size {
       ways[total].value() == enumeration.with_parts_up_to(total, part - 1).size
     }
 
     for total in part..=degree {
-      invariant ways.size == degree + 1
       invariant every other in 0..ways.size {
         largest = if other < total { part } else { part - 1 }
         ways[other].value() == enumeration.with_parts_up_to(other, largest).size

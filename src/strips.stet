@@ -30,9 +30,6 @@ pub fn removals(shape: Partition, length: Part) -> List<Removal> {
   spec smaller = enumeration.partitions(lines.sum() - length)
   var found = List<Removal>()
   for top in 0..lines.size {
-    invariant every removal in found { is_removal(removal, lines, length) }
-    invariant found.all_distinct(removal => removal.rest.parts)
-    invariant every removal in found { comes_before(lines, removal.rest.parts, top, top) }
     invariant every rest in smaller {
       if comes_before(lines, rest, top, top) { found.any(removal => removal.rest.parts == rest) }
     }
@@ -86,7 +83,6 @@ fn removal_between(shape: Partition, length: Part, top: Size, bottom: Size) -> R
     if diagrams.is_strip_between(lines, other, top, bottom) { next_line <= kept < lines[bottom] }
   } by {
     diagrams.measure(lines, other, top, bottom)
-    prove diagrams.line(other, bottom + 1) == next_line
   }
 
   if not (next_line <= kept < lines[bottom]) { return none }
@@ -118,7 +114,6 @@ fn without_strip(lines: [Part], top: Size, bottom: Size, kept: Int) -> Partition
     }
 
     left = if top <= i < bottom { lines[i + 1] - 1 } else if i == bottom { kept } else { line }
-    prove if left > 0 and i > 0 { diagrams.line(rest, i - 1) > 0 }
     if left > 0 { rest.push(left) }
   }
 

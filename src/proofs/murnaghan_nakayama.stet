@@ -44,12 +44,9 @@ proof fn terms_give_value(terms: [Term], shape: [Int], cycles: [Int], values: [I
   require are_terms_of(terms, shape, cycles[0]), theory.is_column(values, cycles[1..])
   claim total_of(terms, values) == theory.character(shape, cycles)
 
-  prove cycles[1..].sum() == shape.sum() - cycles[0]
-
   smaller = enumeration.partitions(shape.sum() - cycles[0])
   all = smaller.map(rest => theory.sign(shape, rest) * theory.character(rest, cycles[1..]))
   sparse_sum(terms, all, all.size)
-  prove all.sum() == theory.character(shape, cycles)
   sum_same(
     terms,
     term => sign_of(term) * value_at(values, term.rest),
@@ -71,9 +68,4 @@ proof fn sparse_sum(terms: [Term], all: [Int], end: Int) {
   if end == 0 { return }
   last = end - 1
   sparse_sum(terms, all, last)
-  if terms.find_where(term => term.rest == last) is some(at) {
-    sum_differs_at(terms, at, term => picked(all, end, term), term => picked(all, last, term))
-  } else {
-    sum_same(terms, term => picked(all, end, term), term => picked(all, last, term))
-  }
 }
