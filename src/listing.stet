@@ -54,6 +54,8 @@ pub fn each_partition<E>(degree: Degree, visit: fn(Partition) fails E) {
   }
 
   if count(degree).to_u64() != listed { fail WrongListing { degree } }
+
+  // Each was a partition of the number, they descended, and there were enough, so none is missing.
   proof enumeration.is_complete(seen, degree)
 }
 
@@ -80,9 +82,6 @@ pub fn list(degree: Degree) -> List<Partition> {
 
   var partitions = List<Partition>()
   each_partition(degree, partition => partitions.push(partition))
-
-  // Each is a partition of the number, they descend, and there are enough, so none is missing.
-  proof enumeration.is_complete(partitions.map(partition => partition.parts), degree)
   partitions
 }
 
