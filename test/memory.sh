@@ -17,7 +17,31 @@ expect_refused() {
   fi
 }
 
+expect_answered() {
+  STET_MEMORY=${1}M "$PROGRAM" "$2" "$3" > out || { echo "$2 $3 failed in $1 MB"; failed=1; }
+}
+
 # There's room for the exact table, but not for the old one beside it.
 expect_refused 300 overflows 25
+
+# The most memory that each command was seen to use, in MB. Measure these again by hand if you
+# change what a command keeps. A command that's far from fitting is refused, and one that fits isn't.
+while read -r command n peak; do
+  expect_refused $((peak * 6 / 10)) "$command" "$n"
+  if [ "$n" = 22 ]; then expect_answered "$peak" "$command" "$n"; fi
+done <<PEAKS
+table      22   76
+table      24  206
+table      25  285
+check      22   89
+check      24  236
+check      25  323
+overflows  22  129
+overflows  24  337
+overflows  25  484
+product    22   76
+product    24  207
+product    25  285
+PEAKS
 
 exit $failed
