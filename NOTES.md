@@ -18,8 +18,10 @@
 ## Other rules
 - N may be from 0 to 32,767, which is what the old listing's shorts hold. The one partition of 0 is
   written `0`.
-- A table that certainly can't fit in the machine's memory is refused at once. One just below that
-  size may still run out of memory.
+- A command is refused at once if its tables clearly can't fit in memory. `overflows` holds two, so
+  it's refused sooner. The last one or two sizes that are accepted may still run out of memory.
+- The memory that counts is the machine's or its container's, unless STET_MEMORY gives another
+  amount, as in `STET_MEMORY=32G`.
 - `partitions` prints as it goes. If the C listing turns out to be wrong, it stops with exit code 1,
   after the lines that it has printed.
 - Faults in the old table are findings, so `check` and `overflows` still exit with 0. `check` exits

@@ -5,27 +5,30 @@ import runtime
 import ./listing
 import ./partition { Degree }
 
-// An entry takes more than this, with its copy for the orthogonality check, so nothing is refused
-// that would have fit.
-const least_bytes_per_entry = 40
+// What a command holds at once. From 22 to 28, each entry was measured to take at least 72 bytes in
+// one table and 119 in both. These figures are a little lower, so as not to refuse what would fit.
+pub table Tables | least_bytes_per_entry: u64 | description: LogLine {
+  one            | 64                         | "the table"
+  both           | 112                        | "the old and the exact table"
+}
 
-pub data TooLarge { degree: Degree }
+pub data TooLarge { degree: Degree, tables: Tables }
 
 pub TooLarge is Shown {
   fn text(self) -> LogLine {
-    "the table of {@degree} wouldn't fit in this machine's memory"
+    "{@tables.description} of {@degree} wouldn't fit in this machine's memory"
   }
 }
 
-pub fn check_room(degree: Degree) {
-  if runtime.read(:memory_limit) is some(limit) and not could_fit(degree, u64(limit)) {
-    fail TooLarge { degree }
+pub fn check_room(degree: Degree, tables: Tables) {
+  if runtime.read(:memory_limit) is some(limit) and not could_fit(degree, tables, u64(limit)) {
+    fail TooLarge { degree, tables }
   }
 }
 
 // It works up from the small tables, because even counting a huge one's rows is slow.
-fn could_fit(degree: Degree, bytes: u64) -> Bool {
-  most_entries = Nat.from_u64(bytes / least_bytes_per_entry)
+fn could_fit(degree: Degree, tables: Tables, bytes: u64) -> Bool {
+  most_entries = Nat.from_u64(bytes / tables.least_bytes_per_entry)
   for size in 0..=degree {
     if listing.count(size).pow(2).compare(most_entries) > 0 { return false }
   }

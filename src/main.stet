@@ -2,6 +2,7 @@
 import cli
 import error
 import io
+import ./capacity
 import ./character_table { CharacterTable }
 import ./identities { Audit }
 import ./listing
@@ -89,6 +90,9 @@ fn show_overflows(degree: Degree, print: fn([u8]) fails io.Error) {
       }
     }
   }
+
+  // Otherwise the old table would run out of room only after the exact one's slow check.
+  capacity.check_room(degree, :both)
 
   characters = CharacterTable.of_degree(degree)
   differences = overflows.locate(characters, old_table.calculate(degree))

@@ -19,7 +19,7 @@ import ./theory
 pub fn calculate(degree: Degree) -> Grid {
   claim if succeeds { result.degree == degree and theory.is_table(result) }
 
-  capacity.check_room(degree)
+  capacity.check_room(degree, :one)
 
   var listings = List<List<Partition>>()
   for size in 0..=degree {

@@ -28,7 +28,7 @@ pub fn calculate(degree: Degree) -> Grid {
     }
   }
 
-  capacity.check_room(degree)
+  capacity.check_room(degree, :one)
 
   partitions = listing.list(degree)
   var columns = List<List<Integer>>()

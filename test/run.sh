@@ -14,9 +14,10 @@ expect_equal "$(tail -n 1 listing)" '1^45'
 expect_equal "$("$PROGRAM" partitions 32767 | head -n 3 | tail -n 1)" '32765,2'
 
 for command in table check overflows product; do
-  code=0
+  code=0 tables="the table"
+  if [ $command = overflows ]; then tables="the old and the exact table"; fi
   "$PROGRAM" $command 32767 > out 2> err || code=$?
-  expect_equal "$code $(cat out err)" "1 chartab: the table of 32767 wouldn't fit in this machine's memory"
+  expect_equal "$code $(cat out err)" "1 chartab: $tables of 32767 wouldn't fit in this machine's memory"
 done
 
 # An answer that couldn't be written isn't a success.
