@@ -29,12 +29,21 @@ type Factors = Shapes
 Command is cli.Cli
 
 fn run(command: Command, print: fn([u8]) fails io.Error) {
+  // It only answers the question that was asked.
+  claim before reports.print_table(shown, _) { command == :table(shown.grid.degree) }
+  claim before check_versions(degree, _) { command == :check(degree) }
+  claim before show_overflows(degree, _) { command == :overflows(degree) }
+  claim before show_product(factors, _) { command == :product(factors) }
+
+  // It doesn't succeed without answering.
   claim if succeeds and command is :partitions(degree) {
     listing.each_partition(degree, _) returned _
   }
 
-  claim before reports.print_table(shown, _) { command == :table(shown.grid.degree) }
+  claim if succeeds and command is :table(_) { reports.print_table returned _ }
   claim if succeeds and command is :check(degree) { check_versions(degree, _) returned _ }
+  claim if succeeds and command is :overflows(degree) { show_overflows(degree, _) returned _ }
+  claim if succeeds and command is :product(factors) { show_product(factors, _) returned _ }
 
   match command {
     :partitions(degree) => listing.each_partition(degree, partition => print("{partition}\n"))
@@ -55,6 +64,11 @@ fn check_versions(degree: Degree, print: fn([u8]) fails io.Error) {
         n == degree and audit == identities.audit(grid)
       }
     }
+  }
+
+  // Neither version is left out.
+  claim if succeeds {
+    reports.print_audit("old", _, _) returned _ and reports.print_audit("exact", _, _) returned _
   }
 
   // It only succeeds if the exact table satisfies both identities.
@@ -91,6 +105,8 @@ fn show_overflows(degree: Degree, print: fn([u8]) fails io.Error) {
     }
   }
 
+  claim if succeeds { reports.print_differences returned _ }
+
   // Otherwise the old table would run out of room only after the exact one's slow check.
   capacity.check_room(degree, :both)
 
@@ -109,6 +125,8 @@ fn show_product(factors: Factors, print: fn([u8]) fails io.Error) {
         and every i, factor in factors { shown.grid.partitions.get(positions[i]) == factor }
     }
   }
+
+  claim if succeeds { reports.print_decomposition returned _ }
 
   characters = CharacterTable.of_degree(factors[0].degree())
   rows = factors.map(
