@@ -46,8 +46,17 @@ pub fn Grid.from_columns(
 }
 
 pub fn Grid.class_sizes(self) -> List<Integer> {
+  claim result.size == @partitions.size
+  claim every column, cycles in @partitions { result[column] == formulas.class_size(cycles) }
+
   @partitions.map(cycles => formulas.class_size(cycles))
 }
 
 // A row's dimension is its value on the identity.
-pub fn Grid.dimension(self, row: Size) -> read Integer { @rows[row][@partitions.size - 1] }
+pub fn Grid.dimension(self, row: Size) -> read Integer {
+  claim any column, cycles in @partitions {
+    cycles.parts.all(length => length == 1) and result == @rows[row][column]
+  }
+
+  @rows[row][@partitions.size - 1]
+}
