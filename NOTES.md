@@ -4,7 +4,11 @@
 - The spec doesn't say how wide the old module's "short integers" are. They're taken to be C's
   16-bit `short`, from -32,768 to 32,767.
 - The spec says that a table is released only if its rows are orthogonal, but not what happens to
-  products and overflow reports. They're taken to need a released table too.
+  products and overflow reports. They're taken to need a released table too. So even a product of
+  two simple rows takes as long as their whole table, and is refused when that is.
+- The spec sets no largest N, so whatever might fit in memory is started, with no warning. With
+  24 GB that includes `table 36`, which would take hours and may then run out of memory. Should a
+  doubtful size be refused instead, even though some of those would have fit?
 
 ## Rules that must always hold
 1. Every value that I'm shown as exact is the true one, however large it is.
@@ -29,4 +33,5 @@
 - `check` counts each pair of rows once, and includes each row with itself.
 - An overflow is an entry whose final value is wrong. A sum that wraps and then wraps back isn't one.
   A wrong entry that wrapping doesn't account for is listed as `unexplained`.
+- The number of wraps is a net count, and is negative for a value that ran off the bottom.
 - `product` takes one row or more, all of the same N, and leaves out rows whose multiplicity is 0.
