@@ -1,14 +1,7 @@
 # Notes
 
 ## Open questions
-- The spec doesn't say how wide the old module's "short integers" are. They're taken to be C's
-  16-bit `short`, from -32,768 to 32,767.
-- The spec says that a table is released only if its rows are orthogonal, but not what happens to
-  products and overflow reports. They're taken to need a released table too. So even a product of
-  two simple rows takes as long as their whole table, and is refused when that is.
-- The spec sets no largest N, so whatever might fit in memory is started, with no warning. With
-  24 GB that includes `table 36`, which would take hours and may then run out of memory. Should a
-  doubtful size be refused instead, even though some of those would have fit?
+None.
 
 ## Rules that must always hold
 1. Every value that I'm shown as exact is the true one, however large it is.
@@ -18,12 +11,22 @@
    many times add up to the product.
 5. A listing has every partition of the number, once each.
 6. An overflow report names every entry that the old module gets wrong, and no other.
+7. Every value that I look up is exactly the one that the whole table has in that row and class, even
+   where that table is too large to make.
+8. I'm never shown a row, a column or a multiplicity that fails its checks.
+9. A multiplicity that I look up is the one in the whole decomposition of that product.
 
 ## Other rules
+- The old module's "short integers" have 16 bits, from -32,768 to 32,767.
+- `product` and `overflows` need a whole checked table. So even a product of two simple rows takes
+  as long as their table, and is refused when that is.
 - N may be from 0 to 32,767, which is what the old listing's shorts hold. The one partition of 0 is
   written `0`.
 - A command is refused at once if its tables clearly can't fit in memory. `overflows` holds two, so
-  it's refused sooner. The last one or two sizes that are accepted may still run out of memory.
+  it's refused sooner. `row`, `column` and `multiplicity` are refused if even one row or column
+  clearly can't fit. A size that might fit is started with no warning, so the last few that are
+  accepted may still run out of memory.
+- `value` is never refused for its size, though a large row that isn't thin may run out of memory.
 - The memory that counts is the machine's or its container's, unless STET_MEMORY gives another
   amount, as in `STET_MEMORY=32G`.
 - `partitions` prints as it goes. If the C listing turns out to be wrong, it stops with exit code 1,
@@ -35,3 +38,14 @@
   A wrong entry that wrapping doesn't account for is listed as `unexplained`.
 - The number of wraps is a net count, and is negative for a value that ran off the bottom.
 - `product` takes one row or more, all of the same N, and leaves out rows whose multiplicity is 0.
+- `row` and `column` print a line for every partition, even where the value is 0. `multiplicity`
+  prints 0 for a row that `product` leaves out.
+- A lookup is checked exactly before anything is printed. If a check fails, it prints nothing, says
+  which one, and exits with 1.
+  - A row, whether it's printed or used for a multiplicity, has the hook length formula's dimension,
+    and its squared values times the class sizes add up to N!.
+  - A column's squared values add up to N! divided by the class's size. Its values times the
+    dimensions add up to 0, or to N! for the identity class.
+  - The dimensions that `column` prints are the hook length formula's, and so is any value that
+    `value` or `column` gives for the identity class.
+  - A multiplicity is a nonnegative whole number, with nothing rounded.
