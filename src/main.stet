@@ -6,6 +6,7 @@ import ./capacity
 import ./character_table { CharacterTable }
 import ./identities { Audit }
 import ./listing
+import ./lookups
 import ./murnaghan_nakayama
 import ./old_table
 import ./overflows
@@ -20,13 +21,18 @@ type Command =
   | check(n: Degree)       // check the old and the exact table against the identities
   | overflows(n: Degree)   // list the entries that the old module gets wrong
   | product(row: Factors)  // write the product of rows, such as 3,1 and 2^2, as a sum of rows
+  | value(Entry)           // print one entry of the table
 
 type Shapes = List<Partition> where it.size > 0
 
 type Factors = Shapes
   where it.all(shape => shape.degree() == it[0].degree()), "needs partitions of the same number"
 
+data Entry { shape: Partition, cycles: Partition }
+  where shape.degree() == cycles.degree(), "needs partitions of the same number"
+
 Command is cli.Cli
+Entry is cli.Cli { shape as "ROW", cycles as "CLASS" }
 
 fn run(command: Command, print: fn([u8]) fails io.Error) {
   // It only answers the question that was asked.
@@ -51,6 +57,7 @@ fn run(command: Command, print: fn([u8]) fails io.Error) {
     :check(degree) => check_versions(degree, print)
     :overflows(degree) => show_overflows(degree, print)
     :product(factors) => show_product(factors, print)
+    :value(entry) => print("{lookups.value(entry.shape, entry.cycles)}\n")
   }
 }
 

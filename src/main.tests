@@ -120,6 +120,31 @@ test "a row has to be a partition" with scenarios {
   })
 }
 
+test "one value is printed alone" with scenarios {
+  (arguments, value) = each(
+    ("0 0", "1"),
+    ("3,1 2,2", "-1"),
+    ("2^2 4", "0"),
+    ("7,4,2,1 1^14", "42042"),
+    ("998,2 2^100,1^800", "318900"),
+    ("13,10,8,7,6,5,4,3,2,1^2 5,3^2,2^3,1^43", "-76697871792074411837098140"),
+  )
+
+  expect_output("value {arguments}", [value])
+}
+
+test "a value's row and class are of the same number" with scenarios {
+  expect_refusal("value 3,1 2,2,1", 2, "needs partitions of the same number (see --help)")
+}
+
+test "a lookup with a malformed, missing or extra argument is refused" with scenarios {
+  arguments = each("value", "value 3,1", "value 3,1 4 4", "value 1,3 4", "value 4 x")
+  with_tool(() => {
+    refusal = run_command(arguments)
+    expect refusal.exit_code == 2 and refusal.stdout == "" and refusal.stderr != ""
+  })
+}
+
 test "a number that the listing can't hold is refused" with scenarios {
   expect_refusal(
     each("partitions -1", "partitions 32768"),

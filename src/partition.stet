@@ -25,6 +25,9 @@ pub fn Partition.one_part(degree: Degree) -> Partition {
 
 pub fn Partition.degree(self) -> Degree { @parts.sum() }
 
+// Whether this is the class of the permutation that moves nothing.
+pub fn Partition.is_identity(self) -> Bool { @parts.all(length => length == 1) }
+
 // The parts as the old module takes them.
 pub fn Partition.shorts(self) -> List<i16> {
   claim result.size == @parts.size and every i in 0..result.size { result[i] == @parts[i] }
