@@ -34,7 +34,8 @@ pub fn removals(shape: Partition, length: Part) -> List<Removal> {
       if comes_before(lines, rest, top, top) { found.any(removal => removal.rest.parts == rest) }
     }
 
-    for bottom in top..lines.size {
+    // A strip has a box in each of its lines. Stopping there keeps a tall shape quick.
+    for bottom in top..min(top + length, lines.size) {
       invariant every removal in found { is_removal(removal, lines, length) }
       invariant found.all_distinct(removal => removal.rest.parts)
       invariant every removal in found { comes_before(lines, removal.rest.parts, top, bottom) }
