@@ -1,13 +1,19 @@
 // Parts of a table that are found without the rest of it. With no whole table to check, each is
 // checked as far as it can be on its own.
 import big { Integer }
+import parallel
+import ./arithmetic
 import ./combinations
 import ./formulas
+import ./listing
+import ./murnaghan_nakayama
 import ./partition { Partition }
 import ./theory
 
-pub table FailedCheck | message: LogLine {
-  wrong_dimension     | "a dimension differs from the hook length formula's"
+pub table FailedCheck  | message: LogLine {
+  wrong_dimension      | "a dimension differs from the hook length formula's"
+  wrong_column_squares | "the column's squares don't add up to N! divided by its class's size"
+  wrong_column_sum     | "the column's values times the dimensions don't add up to 0, or N! for the identity"
 }
 
 pub FailedCheck is Shown {
@@ -29,4 +35,46 @@ pub fn value(shape: Partition, cycles: Partition) -> Integer {
 
 fn check_dimension(shape: Partition, dimension: Integer) {
   if dimension != formulas.hook_dimension(shape) { fail FailedCheck.wrong_dimension }
+}
+
+// A column that has passed its checks. Only this module can make one.
+pub type Column {
+  pub readonly cycles: Partition,
+  pub readonly shapes: List<Partition>,
+  pub readonly values: List<Integer>,
+  pub readonly dimensions: List<Integer>,
+}
+  // It has every shape, with its true value and the hook length formula's dimension.
+  claim listing.is_listing(@shapes, @cycles.degree()) and theory.is_column(@values, @cycles.parts)
+  claim @dimensions.size == @shapes.size
+    and every row, shape in @shapes { @dimensions[row] == formulas.hook_dimension(shape) }
+  // Its squares add up to N! divided by the class's size.
+  claim arithmetic.sum_of_products(@values, @values, @values.size)
+      * formulas.class_size(@cycles).value()
+    == theory.factorial(@cycles.degree())
+  // Its values times the dimensions add up to 0, or to N! for the identity.
+  claim arithmetic.sum_of_products(@values, @dimensions, @values.size)
+    == if @cycles.is_identity() { theory.factorial(@cycles.degree()) } else { 0 }
+  // The identity's values are dimensions too.
+  claim if @cycles.is_identity() { @values == @dimensions }
+
+pub fn Column.of_class(cycles: Partition) -> Column {
+  claim if succeeds { result.cycles == cycles }
+
+  values = murnaghan_nakayama.calculate_column(cycles)
+  shapes = listing.list(cycles.degree())
+  dimensions = parallel.map(shapes, shape => formulas.hook_dimension(shape))
+  check_column(cycles, values, dimensions)
+  Column { cycles, shapes, values, dimensions }
+}
+
+fn check_column(cycles: Partition, values: [Integer], dimensions: [Integer]) {
+  if cycles.is_identity() and values != dimensions { fail FailedCheck.wrong_dimension }
+
+  order = formulas.group_order(cycles.degree())
+  squares = arithmetic.dot(values, values)
+  if squares.mul(formulas.class_size(cycles)) != order { fail FailedCheck.wrong_column_squares }
+
+  expected = if cycles.is_identity() { order } else { Integer.from_int(0) }
+  if arithmetic.dot(values, dimensions) != expected { fail FailedCheck.wrong_column_sum }
 }

@@ -3,3 +3,25 @@ test "a dimension that isn't the hook length formula's is withheld" {
   expect check_dimension(shape, Integer.from_int(5)) succeeds
   expect check_dimension(shape, Integer.from_int(each(-5, 0, 4, 6))) fails :wrong_dimension
 }
+
+test "each column is the whole table's" {
+  grid = murnaghan_nakayama.calculate(each(0..=9))
+  for at, cycles in grid.partitions {
+    column = Column.of_class(cycles)
+    expect column.shapes == grid.partitions
+    expect column.values == grid.rows.map(row => row[at])
+    expect column.dimensions == grid.rows.map(row => row[row.size - 1])
+  }
+}
+
+fn integers(values: [Int]) -> List<Integer> { values.map(value => Integer.from_int(value)) }
+
+// The true columns are 1, 0, -1 for the swap and 1, 2, 1 for the identity.
+test "a wrong column is withheld by the check that it fails" {
+  swap = Partition { parts: [2, 1] }
+  identity = Partition { parts: [1, 1, 1] }
+  dimensions = integers([1, 2, 1])
+  expect check_column(swap, integers([2, 0, -2]), dimensions) fails :wrong_column_squares
+  expect check_column(swap, integers([1, 0, 1]), dimensions) fails :wrong_column_sum
+  expect check_column(identity, integers([2, 1, 1]), dimensions) fails :wrong_dimension
+}

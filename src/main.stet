@@ -6,7 +6,7 @@ import ./capacity
 import ./character_table { CharacterTable }
 import ./identities { Audit }
 import ./listing
-import ./lookups
+import ./lookups { Column }
 import ./murnaghan_nakayama
 import ./old_table
 import ./overflows
@@ -16,12 +16,13 @@ import ./reports
 
 // Exact character tables of the symmetric groups.
 type Command =
-  | partitions(n: Degree)  // list the partitions of N
-  | table(n: Degree)       // print the character table for N objects
-  | check(n: Degree)       // check the old and the exact table against the identities
-  | overflows(n: Degree)   // list the entries that the old module gets wrong
-  | product(row: Factors)  // write the product of rows, such as 3,1 and 2^2, as a sum of rows
-  | value(Entry)           // print one entry of the table
+  | partitions(n: Degree)     // list the partitions of N
+  | table(n: Degree)          // print the character table for N objects
+  | check(n: Degree)          // check the old and the exact table against the identities
+  | overflows(n: Degree)      // list the entries that the old module gets wrong
+  | product(row: Factors)     // write the product of rows, such as 3,1 and 2^2, as a sum of rows
+  | value(Entry)              // print one entry of the table
+  | column(class: Partition)  // print every row's value on one class
 
 type Shapes = List<Partition> where it.size > 0
 
@@ -40,6 +41,7 @@ fn run(command: Command, print: fn([u8]) fails io.Error) {
   claim before check_versions(degree, _) { command == :check(degree) }
   claim before show_overflows(degree, _) { command == :overflows(degree) }
   claim before show_product(factors, _) { command == :product(factors) }
+  claim before reports.print_column(shown, _) { command == :column(shown.cycles) }
 
   // It doesn't succeed without answering.
   claim if succeeds and command is :partitions(degree) {
@@ -50,6 +52,7 @@ fn run(command: Command, print: fn([u8]) fails io.Error) {
   claim if succeeds and command is :check(degree) { check_versions(degree, _) returned _ }
   claim if succeeds and command is :overflows(degree) { show_overflows(degree, _) returned _ }
   claim if succeeds and command is :product(factors) { show_product(factors, _) returned _ }
+  claim if succeeds and command is :column(_) { reports.print_column returned _ }
 
   match command {
     :partitions(degree) => listing.each_partition(degree, partition => print("{partition}\n"))
@@ -58,6 +61,7 @@ fn run(command: Command, print: fn([u8]) fails io.Error) {
     :overflows(degree) => show_overflows(degree, print)
     :product(factors) => show_product(factors, print)
     :value(entry) => print("{lookups.value(entry.shape, entry.cycles)}\n")
+    :column(cycles) => reports.print_column(Column.of_class(cycles), print)
   }
 }
 

@@ -137,8 +137,32 @@ test "a value's row and class are of the same number" with scenarios {
   expect_refusal("value 3,1 2,2,1", 2, "needs partitions of the same number (see --help)")
 }
 
+test "a column is printed with each row's dimension" with scenarios {
+  expect_output("column 2,1,1,1", [
+    "row    value  dimension",
+    "5          1          1",
+    "4,1        2          4",
+    "3,2        1          5",
+    "3,1^2      0          6",
+    "2^2,1     -1          5",
+    "2,1^3     -2          4",
+    "1^5       -1          1",
+  ])
+
+  expect_output("column 0", ["row  value  dimension", "0        1          1"])
+}
+
 test "a lookup with a malformed, missing or extra argument is refused" with scenarios {
-  arguments = each("value", "value 3,1", "value 3,1 4 4", "value 1,3 4", "value 4 x")
+  arguments = each(
+    "value",
+    "value 3,1",
+    "value 3,1 4 4",
+    "value 1,3 4",
+    "value 4 x",
+    "column",
+    "column 4 4",
+    "column 1,3",
+  )
   with_tool(() => {
     refusal = run_command(arguments)
     expect refusal.exit_code == 2 and refusal.stdout == "" and refusal.stderr != ""

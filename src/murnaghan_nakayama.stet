@@ -34,6 +34,27 @@ pub fn calculate(degree: Degree) -> Grid {
   Grid.from_columns(degree, listings[degree], columns)
 }
 
+// Returns every shape's value on one class, in the listing's order. It works up from the last
+// cycle, and keeps no strips, since it only uses each once.
+pub fn calculate_column(cycles: Partition) -> List<Integer> {
+  claim if succeeds { theory.is_column(result, cycles.parts) }
+
+  var shapes = listing.list(0), values: List<Integer> = [Integer.from_int(1)]
+  for at, length in reverse cycles.parts {
+    positions = positions_in(shapes)
+    shapes = listing.list(cycles.parts[at..].sum())
+    values = parallel.map(shapes, shape => signed_sum(terms_of(shape, length, positions), values))
+  }
+
+  values
+}
+
+fn positions_in(shapes: [Partition]) -> Map<Partition, Size> {
+  var positions = Map<Partition, Size>()
+  for position, shape in shapes { positions[shape] = position }
+  positions
+}
+
 // One term of the sum. `rest` is the position of the smaller shape in its own listing.
 data Term { rest: Size, is_negative: Bool }
 

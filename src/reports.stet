@@ -3,6 +3,7 @@ import big { Nat }
 import io
 import ./character_table { CharacterTable }
 import ./identities { Audit }
+import ./lookups { Column }
 import ./overflows { Difference }
 import ./partition { Partition }
 
@@ -66,6 +67,15 @@ pub fn print_decomposition(
   }
 
   print_aligned(lines.size, print, line => lines[line])
+}
+
+pub fn print_column(column: Column, print: fn([u8]) fails io.Error) {
+  print_aligned(column.shapes.size + 1, print, line => {
+    if line == 0 { return ["row", "value", "dimension"] }
+
+    row = line - 1
+    ["{column.shapes[row]}", "{column.values[row]}", "{column.dimensions[row]}"]
+  })
 }
 
 fn labeled<T: Shown>(label: Str, values: [T]) -> List<Text> {
