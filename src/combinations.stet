@@ -3,7 +3,8 @@
 // It works down from the shape, a cycle at a time. What's left after some strips have been removed
 // is a *combination*: some smaller shapes, each with the signed number of ways to reach it.
 import big { Integer }
-import ./partition { Part, Partition }
+import ./enumeration
+import ./partition { Degree, Part, Partition }
 import ./strips
 import ./theory
 
@@ -16,7 +17,24 @@ pub fn value(shape: Partition, cycles: Partition) -> Integer {
   var left = only(shape)
   for length in cycles.parts { left = without_strips(left, length) }
 
-  weighted_total(left, _ => Integer.from_int(1))
+  total_weight(left)
+}
+
+// A shape's value on every class, in the listing's order.
+pub fn row(shape: Partition) -> List<Integer> {
+  claim theory.is_row(result, shape.parts)
+
+  values_on(only(shape), shape.degree(), shape.degree())
+}
+
+// The values on the classes of `size` that have no cycle longer than `longest`. Classes that start
+// with the same cycles share the work of removing their strips.
+fn values_on(combination: Combination, size: Degree, longest: Degree) -> List<Integer> {
+  if size == 0 { return [total_weight(combination)] }
+  if longest == 0 { return [] }
+  if longest > size { return values_on(combination, size, size) }
+  values_on(without_strips(combination, longest), size - longest, longest)
+    + values_on(combination, size, longest - 1)
 }
 
 fn only(shape: Partition) -> Combination { Map.of_pairs([(shape, Integer.from_int(1))]) }
@@ -36,8 +54,9 @@ fn without_strips(combination: Combination, length: Part) -> Combination {
   smaller
 }
 
-fn weighted_total(combination: Combination, value_of: fn(Partition) -> Integer) -> Integer {
+// With no cycles left, each shape's value is 1.
+fn total_weight(combination: Combination) -> Integer {
   var sum = Integer.from_int(0)
-  for shape, weight in combination { sum = sum.add(weight.mul(value_of(shape))) }
+  for _, weight in combination { sum = sum.add(weight) }
   sum
 }

@@ -5,6 +5,7 @@ import parallel
 import ./arithmetic
 import ./combinations
 import ./formulas
+import ./identities
 import ./listing
 import ./murnaghan_nakayama
 import ./partition { Partition }
@@ -12,6 +13,7 @@ import ./theory
 
 pub table FailedCheck  | message: LogLine {
   wrong_dimension      | "a dimension differs from the hook length formula's"
+  wrong_row_squares    | "a row's squares times the class sizes don't add up to N!"
   wrong_column_squares | "the column's squares don't add up to N! divided by its class's size"
   wrong_column_sum     | "the column's values times the dimensions don't add up to 0, or N! for the identity"
 }
@@ -35,6 +37,42 @@ pub fn value(shape: Partition, cycles: Partition) -> Integer {
 
 fn check_dimension(shape: Partition, dimension: Integer) {
   if dimension != formulas.hook_dimension(shape) { fail FailedCheck.wrong_dimension }
+}
+
+// A row that has passed its checks. Only this module can make one.
+pub type Row {
+  pub readonly shape: Partition,
+  pub readonly classes: List<Partition>,
+  pub readonly values: List<Integer>,
+  pub readonly sizes: List<Integer>,
+}
+  // It has every class, with its true value and its size.
+  claim listing.is_listing(@classes, @shape.degree()) and theory.is_row(@values, @shape.parts)
+  claim @sizes.size == @classes.size
+    and every column, cycles in @classes { @sizes[column] == formulas.class_size(cycles) }
+  // Its value on the identity is the hook length formula's dimension.
+  claim any column, cycles in @classes {
+    cycles.is_identity() and @values[column] == formulas.hook_dimension(@shape)
+  }
+  // Its squares times the class sizes add up to N!.
+  claim identities.inner_product(@sizes, @values, @values) == theory.factorial(@shape.degree())
+
+pub fn Row.of_shape(shape: Partition) -> Row {
+  claim if succeeds { result.shape == shape }
+
+  classes = listing.list(shape.degree())
+  values = combinations.row(shape)
+  sizes = parallel.map(classes, cycles => formulas.class_size(cycles))
+  check_row(shape, values, sizes)
+  Row { shape, classes, values, sizes }
+}
+
+// The last class is the identity.
+fn check_row(shape: Partition, values: [Integer], sizes: [Integer]) {
+  check_dimension(shape, values[values.size - 1])
+
+  squares = arithmetic.dot(arithmetic.pointwise(sizes, values), values)
+  if squares != formulas.group_order(shape.degree()) { fail FailedCheck.wrong_row_squares }
 }
 
 // A column that has passed its checks. Only this module can make one.

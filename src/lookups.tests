@@ -4,6 +4,15 @@ test "a dimension that isn't the hook length formula's is withheld" {
   expect check_dimension(shape, Integer.from_int(each(-5, 0, 4, 6))) fails :wrong_dimension
 }
 
+test "each row is the whole table's" {
+  grid = murnaghan_nakayama.calculate(each(0..=9))
+  for at, shape in grid.partitions {
+    row = Row.of_shape(shape)
+    expect row.classes == grid.partitions and row.sizes == grid.class_sizes()
+    expect row.values == grid.rows[at]
+  }
+}
+
 test "each column is the whole table's" {
   grid = murnaghan_nakayama.calculate(each(0..=9))
   for at, cycles in grid.partitions {
@@ -15,6 +24,14 @@ test "each column is the whole table's" {
 }
 
 fn integers(values: [Int]) -> List<Integer> { values.map(value => Integer.from_int(value)) }
+
+// The true row is -1, 0, 2.
+test "a wrong row is withheld by the check that it fails" {
+  shape = Partition { parts: [2, 1] }
+  sizes = integers([2, 3, 1])
+  expect check_row(shape, integers([1, 0, -2]), sizes) fails :wrong_dimension
+  expect check_row(shape, integers([-1, 1, 2]), sizes) fails :wrong_row_squares
+}
 
 // The true columns are 1, 0, -1 for the swap and 1, 2, 1 for the identity.
 test "a wrong column is withheld by the check that it fails" {

@@ -6,7 +6,7 @@ import ./capacity
 import ./character_table { CharacterTable }
 import ./identities { Audit }
 import ./listing
-import ./lookups { Column }
+import ./lookups { Column, Row }
 import ./murnaghan_nakayama
 import ./old_table
 import ./overflows
@@ -22,6 +22,7 @@ type Command =
   | overflows(n: Degree)      // list the entries that the old module gets wrong
   | product(row: Factors)     // write the product of rows, such as 3,1 and 2^2, as a sum of rows
   | value(Entry)              // print one entry of the table
+  | row(row: Partition)       // print one row's value on every class
   | column(class: Partition)  // print every row's value on one class
 
 type Shapes = List<Partition> where it.size > 0
@@ -41,6 +42,7 @@ fn run(command: Command, print: fn([u8]) fails io.Error) {
   claim before check_versions(degree, _) { command == :check(degree) }
   claim before show_overflows(degree, _) { command == :overflows(degree) }
   claim before show_product(factors, _) { command == :product(factors) }
+  claim before reports.print_row(shown, _) { command == :row(shown.shape) }
   claim before reports.print_column(shown, _) { command == :column(shown.cycles) }
 
   // It doesn't succeed without answering.
@@ -52,6 +54,7 @@ fn run(command: Command, print: fn([u8]) fails io.Error) {
   claim if succeeds and command is :check(degree) { check_versions(degree, _) returned _ }
   claim if succeeds and command is :overflows(degree) { show_overflows(degree, _) returned _ }
   claim if succeeds and command is :product(factors) { show_product(factors, _) returned _ }
+  claim if succeeds and command is :row(_) { reports.print_row returned _ }
   claim if succeeds and command is :column(_) { reports.print_column returned _ }
 
   match command {
@@ -61,6 +64,7 @@ fn run(command: Command, print: fn([u8]) fails io.Error) {
     :overflows(degree) => show_overflows(degree, print)
     :product(factors) => show_product(factors, print)
     :value(entry) => print("{lookups.value(entry.shape, entry.cycles)}\n")
+    :row(shape) => reports.print_row(Row.of_shape(shape), print)
     :column(cycles) => reports.print_column(Column.of_class(cycles), print)
   }
 }

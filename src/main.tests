@@ -137,6 +137,21 @@ test "a value's row and class are of the same number" with scenarios {
   expect_refusal("value 3,1 2,2,1", 2, "needs partitions of the same number (see --help)")
 }
 
+test "a row is printed with each class's size" with scenarios {
+  expect_output("row 3,2", [
+    "class  value  size",
+    "5          0    24",
+    "4,1       -1    30",
+    "3,2        1    20",
+    "3,1^2     -1    20",
+    "2^2,1      1    15",
+    "2,1^3      1    10",
+    "1^5        5     1",
+  ])
+
+  expect_output("row 0", ["class  value  size", "0          1     1"])
+}
+
 test "a column is printed with each row's dimension" with scenarios {
   expect_output("column 2,1,1,1", [
     "row    value  dimension",
@@ -159,6 +174,9 @@ test "a lookup with a malformed, missing or extra argument is refused" with scen
     "value 3,1 4 4",
     "value 1,3 4",
     "value 4 x",
+    "row",
+    "row 4 4",
+    "row 3,0",
     "column",
     "column 4 4",
     "column 1,3",

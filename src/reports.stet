@@ -3,7 +3,7 @@ import big { Nat }
 import io
 import ./character_table { CharacterTable }
 import ./identities { Audit }
-import ./lookups { Column }
+import ./lookups { Column, Row }
 import ./overflows { Difference }
 import ./partition { Partition }
 
@@ -67,6 +67,15 @@ pub fn print_decomposition(
   }
 
   print_aligned(lines.size, print, line => lines[line])
+}
+
+pub fn print_row(row: Row, print: fn([u8]) fails io.Error) {
+  print_aligned(row.classes.size + 1, print, line => {
+    if line == 0 { return ["class", "value", "size"] }
+
+    column = line - 1
+    ["{row.classes[column]}", "{row.values[column]}", "{row.sizes[column]}"]
+  })
 }
 
 pub fn print_column(column: Column, print: fn([u8]) fails io.Error) {

@@ -28,6 +28,14 @@ pub spec fn is_column(values: [Integer], cycles: [Int]) -> Bool {
     and every row in 0..shapes.size { values[row].value() == character(shapes[row], cycles) }
 }
 
+// Whether these are one shape's values on all the classes of its size, in the listing's order.
+pub spec fn is_row(values: [Integer], shape: [Int]) -> Bool {
+  classes = enumeration.partitions(shape.sum())
+  values.size == classes.size and every column in 0..classes.size {
+    values[column].value() == character(shape, classes[column])
+  }
+}
+
 // Whether the grid has a row and a column for each partition of its degree, and only true values.
 pub spec fn is_table(grid: Grid) -> Bool {
   listing.is_listing(grid.partitions, grid.degree) and every row, shape in grid.partitions {
