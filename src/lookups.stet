@@ -1,6 +1,6 @@
 // Parts of a table that are found without the rest of it. With no whole table to check, each is
 // checked as far as it can be on its own.
-import big { Integer }
+import big { Integer, Nat }
 import parallel
 import ./arithmetic
 import ./combinations
@@ -16,6 +16,8 @@ pub table FailedCheck  | message: LogLine {
   wrong_row_squares    | "a row's squares times the class sizes don't add up to N!"
   wrong_column_squares | "the column's squares don't add up to N! divided by its class's size"
   wrong_column_sum     | "the column's values times the dimensions don't add up to 0, or N! for the identity"
+  fractional           | "the multiplicity isn't a whole number"
+  negative             | "the multiplicity is negative"
 }
 
 pub FailedCheck is Shown {
@@ -115,4 +117,27 @@ fn check_column(cycles: Partition, values: [Integer], dimensions: [Integer]) {
 
   expected = if cycles.is_identity() { order } else { Integer.from_int(0) }
   if arithmetic.dot(values, dimensions) != expected { fail FailedCheck.wrong_column_sum }
+}
+
+// How many times the target occurs in the product of the factors.
+pub fn multiplicity(target: Partition, factors: [Partition]) -> Nat {
+  require factors.all(factor => factor.degree() == target.degree())
+
+  // A row that's named again, as in a power, is only calculated once.
+  first = Row.of_shape(target)
+  var known = Map.of_pairs([(target, first.values)])
+  var product = List.filled(first.values.size, Integer.from_int(1))
+  for factor in factors {
+    if not known.has(factor) { known[factor] = Row.of_shape(factor).values }
+    product = arithmetic.pointwise(product, known[factor])
+  }
+
+  inner_product = arithmetic.dot(arithmetic.pointwise(first.sizes, product), first.values)
+  as_multiplicity(inner_product, formulas.group_order(target.degree()))
+}
+
+fn as_multiplicity(inner_product: Integer, order: Integer) -> Nat {
+  quotient = arithmetic.exact_quotient(inner_product, order) else fail FailedCheck.fractional
+  if quotient.negative { fail FailedCheck.negative }
+  quotient.magnitude
 }

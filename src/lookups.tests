@@ -1,3 +1,6 @@
+import ./character_table { CharacterTable }
+import ./products
+
 test "a dimension that isn't the hook length formula's is withheld" {
   shape = Partition { parts: [3, 2] }
   expect check_dimension(shape, Integer.from_int(5)) succeeds
@@ -41,4 +44,31 @@ test "a wrong column is withheld by the check that it fails" {
   expect check_column(swap, integers([2, 0, -2]), dimensions) fails :wrong_column_squares
   expect check_column(swap, integers([1, 0, 1]), dimensions) fails :wrong_column_sum
   expect check_column(identity, integers([2, 1, 1]), dimensions) fails :wrong_dimension
+}
+
+fn expect_same_as_product(characters: CharacterTable, rows: [Size]) {
+  shapes = characters.grid.partitions
+  factors = rows.map(row => shapes[row])
+  expect shapes.map(target => multiplicity(target, factors)) == products.decompose(characters, rows)
+}
+
+test "each multiplicity in a product of two rows is the whole decomposition's" {
+  characters = CharacterTable.of_degree(each(0..=6))
+  for first in 0..characters.grid.rows.size {
+    for second in 0..characters.grid.rows.size {
+      expect_same_as_product(characters, [first, second])
+    }
+  }
+}
+
+type RowOfFive = Int where 0 <= it < 7
+
+test "so is each in a product of any length" (rows: List<RowOfFive>) {
+  expect_same_as_product(CharacterTable.of_degree(5), rows.map(row => Size(row)))
+}
+
+test "a multiplicity that's fractional or negative is withheld" {
+  order = Integer.from_int(6)
+  expect as_multiplicity(Integer.from_int(each(1, 5, 7, -1)), order) fails :fractional
+  expect as_multiplicity(Integer.from_int(-6), order) fails :negative
 }

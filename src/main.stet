@@ -24,6 +24,7 @@ type Command =
   | value(Entry)              // print one entry of the table
   | row(row: Partition)       // print one row's value on every class
   | column(class: Partition)  // print every row's value on one class
+  | multiplicity(Occurrence)  // print how often one row occurs in a product of rows
 
 type Shapes = List<Partition> where it.size > 0
 
@@ -33,7 +34,14 @@ type Factors = Shapes
 data Entry { shape: Partition, cycles: Partition }
   where shape.degree() == cycles.degree(), "needs partitions of the same number"
 
+data Occurrence { target: Partition, word: Word, factors: Shapes }
+  where factors.all(shape => shape.degree() == target.degree()),
+    "needs partitions of the same number"
+
+type Word = Text where it == "in", "has to be the word in"
+
 Command is cli.Cli
+Occurrence is cli.Cli { target as "TARGET", word as "IN", factors as "ROW" }
 Entry is cli.Cli { shape as "ROW", cycles as "CLASS" }
 
 fn run(command: Command, print: fn([u8]) fails io.Error) {
@@ -66,6 +74,7 @@ fn run(command: Command, print: fn([u8]) fails io.Error) {
     :value(entry) => print("{lookups.value(entry.shape, entry.cycles)}\n")
     :row(shape) => reports.print_row(Row.of_shape(shape), print)
     :column(cycles) => reports.print_column(Column.of_class(cycles), print)
+    :multiplicity(asked) => print("{lookups.multiplicity(asked.target, asked.factors)}\n")
   }
 }
 
@@ -154,7 +163,14 @@ fn main() -> u8 {
   // A command that fails always ends with exit code 1.
   claim if run failed _ { result == 1 }
 
-  command = cli.read<Command>("chartab") catch e { return cli.report(e) }
+  command = cli.read<Command>("chartab", prints_help: false) catch e {
+    if e.reason is not :help { return cli.report(e) }
+
+    // cli needs an operand's name in capitals, but this one is a word to type as it stands.
+    for line in e.help { Console.print("{line}".replace("TARGET IN", "TARGET in")) }
+    return 0
+  }
+
   io.with_stdout(print => run(command, print)) catch e { return io.report(1, "chartab: {e}") }
   0
 }

@@ -133,10 +133,6 @@ test "one value is printed alone" with scenarios {
   expect_output("value {arguments}", [value])
 }
 
-test "a value's row and class are of the same number" with scenarios {
-  expect_refusal("value 3,1 2,2,1", 2, "needs partitions of the same number (see --help)")
-}
-
 test "a row is printed with each class's size" with scenarios {
   expect_output("row 3,2", [
     "class  value  size",
@@ -167,6 +163,39 @@ test "a column is printed with each row's dimension" with scenarios {
   expect_output("column 0", ["row  value  dimension", "0        1          1"])
 }
 
+test "one multiplicity is printed alone, even if it's 0" with scenarios {
+  (arguments, multiplicity) = each(
+    ("0 in 0", "1"),
+    ("3,1 in 3,1", "1"),
+    ("2^2 in 3,1 2,2", "0"),
+    ("3,2,1 in 3,2,1 3,2,1", "5"),
+    ("2,1 in 2,1 2,1 1^3 2,1", "3"),
+  )
+
+  expect_output("multiplicity {arguments}", [multiplicity])
+}
+
+test "a lookup's partitions are of the same number" with scenarios {
+  expect_refusal(
+    each("value 3,1 2,2,1", "multiplicity 3 in 3,1 3,1", "multiplicity 3 in 3 2,1 4"),
+    2,
+    "needs partitions of the same number (see --help)",
+  )
+}
+
+test "a multiplicity's target is followed by in" with scenarios {
+  arguments = "multiplicity 3 {each("3", "on", "IN", "help")} 3"
+  expect_refusal(arguments, 2, "IN: has to be the word in (see --help)")
+}
+
+test "the help gives each lookup as it's typed" with scenarios {
+  usage = each("value ROW CLASS", "row ROW", "column CLASS", "multiplicity TARGET in ROW...")
+  with_tool(() => {
+    help = run_command("--help")
+    expect help.exit_code == 0 and help.stdout.contains("\n  {usage}  ")
+  })
+}
+
 test "a lookup with a malformed, missing or extra argument is refused" with scenarios {
   arguments = each(
     "value",
@@ -180,6 +209,12 @@ test "a lookup with a malformed, missing or extra argument is refused" with scen
     "column",
     "column 4 4",
     "column 1,3",
+    "multiplicity 3",
+    "multiplicity 3 3",
+    "multiplicity 3 in",
+    "multiplicity in 3 3",
+    "multiplicity 3 in 3 in 3",
+    "multiplicity 3 in 1,2",
   )
   with_tool(() => {
     refusal = run_command(arguments)
