@@ -3,6 +3,7 @@
 import big { Integer, Nat }
 import parallel
 import ./arithmetic
+import ./capacity
 import ./combinations
 import ./formulas
 import ./identities
@@ -62,6 +63,8 @@ pub type Row {
 pub fn Row.of_shape(shape: Partition) -> Row {
   claim if succeeds { result.shape == shape }
 
+  capacity.check_room(shape.degree(), :row)
+
   classes = listing.list(shape.degree())
   values = combinations.row(shape)
   sizes = parallel.map(classes, cycles => formulas.class_size(cycles))
@@ -100,6 +103,8 @@ pub type Column {
 
 pub fn Column.of_class(cycles: Partition) -> Column {
   claim if succeeds { result.cycles == cycles }
+
+  capacity.check_room(cycles.degree(), :column)
 
   values = murnaghan_nakayama.calculate_column(cycles)
   shapes = listing.list(cycles.degree())

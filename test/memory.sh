@@ -44,4 +44,20 @@ product    24  207
 product    25  285
 PEAKS
 
+# The same for lookups. These are among the rows and columns that take the least.
+while read -r peak kind n arguments; do
+  code=0
+  STET_MEMORY=$((peak * 6 / 10))M "$PROGRAM" $arguments > out 2> err || code=$?
+  expected="1 chartab: a $kind of $n wouldn't fit in this machine's memory"
+  [ "$code $(cat out err)" = "$expected" ] || { echo "$arguments wasn't refused"; failed=1; }
+  STET_MEMORY=${peak}M "$PROGRAM" $arguments > out || { echo "$arguments failed"; failed=1; }
+done <<PEAKS
+32  row     45  row 9,8,7,6,5,4,3,2,1
+80  column  52  column 52
+44  row     45  multiplicity 45 in 45
+PEAKS
+
+# A value is never refused.
+STET_MEMORY=16M "$PROGRAM" value 199,1 1^200 > out || { echo "a value was refused"; failed=1; }
+
 exit $failed

@@ -20,6 +20,17 @@ for command in table check overflows product; do
   expect_equal "$code $(cat out err)" "1 chartab: $tables of 32767 wouldn't fit in this machine's memory"
 done
 
+expect_no_room() {
+  what=$1 code=0
+  shift
+  "$PROGRAM" "$@" > out 2> err || code=$?
+  expect_equal "$code $(cat out err)" "1 chartab: $what wouldn't fit in this machine's memory"
+}
+
+expect_no_room "a row of 200" row 199,1
+expect_no_room "a row of 32767" multiplicity 32767 in 1^32767
+expect_no_room "a column of 32767" column 1^32767
+
 # An answer that couldn't be written isn't a success.
 if [ -w /dev/full ]; then
   for command in partitions table check overflows product; do
