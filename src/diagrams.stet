@@ -55,6 +55,15 @@ proof fn measure_above(shape: [Int], rest: [Int], top: Int, bottom: Int, end: In
   if end > 0 { measure_above(shape, rest, top, bottom, end - 1) }
 }
 
+// A strip has at least one box in each of its lines.
+pub proof fn is_longer_than_high(shape: [Int], rest: [Int], top: Int, bottom: Int) {
+  require is_strip_between(shape, rest, top, bottom)
+  claim shape.sum() - rest.sum() > bottom - top
+
+  measure(shape, rest, top, bottom)
+  prove every at in top..=bottom { shape[at] <= shape[top] }
+}
+
 // Only one strip of each length runs between two given lines.
 pub proof fn lines_fix_the_strip(shape: [Int], a: [Int], b: [Int], top: Int, bottom: Int) {
   require is_strip_between(shape, a, top, bottom), is_strip_between(shape, b, top, bottom)

@@ -75,3 +75,13 @@ pub proof fn is_complete(listing: [[Int]], total: Int) {
   pigeonhole(listing, parts => parts, partitions(total))
   same_members_sorted(listing, partitions(total), (a, b) => b < a)
 }
+
+// The last partition has only parts of 1.
+pub proof fn ends_with_ones(total: Int, largest: Int) {
+  require total >= 0, largest >= min(total, 1)
+  decreases (largest, total)
+  claim with_parts_up_to(total, largest).last() is some(last) and every part in last { part == 1 }
+
+  if total == 0 { return }
+  if largest == 1 { ends_with_ones(total - 1, 1) } else { ends_with_ones(total, largest - 1) }
+}

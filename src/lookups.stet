@@ -5,6 +5,7 @@ import parallel
 import ./arithmetic
 import ./capacity
 import ./combinations
+import ./enumeration
 import ./formulas
 import ./identities
 import ./listing
@@ -69,6 +70,8 @@ pub fn Row.of_shape(shape: Partition) -> Row {
   values = combinations.row(shape)
   sizes = parallel.map(classes, cycles => formulas.class_size(cycles))
   check_row(shape, values, sizes)
+  proof enumeration.ends_with_ones(shape.degree(), shape.degree())
+  prove classes[classes.size - 1].is_identity()
   Row { shape, classes, values, sizes }
 }
 

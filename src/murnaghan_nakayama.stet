@@ -40,16 +40,42 @@ pub fn calculate_column(cycles: Partition) -> List<Integer> {
   claim if succeeds { theory.is_column(result, cycles.parts) }
 
   var shapes = listing.list(0), values: List<Integer> = [Integer.from_int(1)]
-  for at, length in reverse cycles.parts {
+  for at in reverse 0..cycles.parts.size {
+    invariant listing.is_listing(shapes, cycles.parts[at..].sum())
+    invariant theory.is_column(values, cycles.parts[at..])
+
     positions = positions_in(shapes)
-    shapes = listing.list(cycles.parts[at..].sum())
-    values = parallel.map(shapes, shape => signed_sum(terms_of(shape, length, positions), values))
+    later = cycles.parts[at..]
+    shapes = listing.list(later.sum())
+    values = parallel.map(shapes, shape => value_from(shape, later, positions, values))
   }
 
   values
 }
 
+// `smaller` is the column of all the cycles but the first.
+fn value_from(
+  shape: Partition,
+  cycles: [Part],
+  positions: Map<Partition, Size>,
+  smaller: [Integer],
+) -> Integer {
+  proved require cycles.size > 0, shape.parts.sum() == cycles.sum()
+  proved require are_positions(positions), theory.is_column(smaller, cycles[1..])
+  claim result.value() == theory.character(shape.parts, cycles)
+
+  terms = terms_of(shape, cycles[0], positions)
+  proof terms_give_value(terms, shape.parts, cycles, smaller)
+  signed_sum(terms, smaller)
+}
+
 fn positions_in(shapes: [Partition]) -> Map<Partition, Size> {
+  proved require every position, shape in shapes {
+    enumeration.partitions(shape.parts.sum()).get(position) == shape.parts
+  }
+
+  claim are_positions(result)
+
   var positions = Map<Partition, Size>()
   for position, shape in shapes { positions[shape] = position }
   positions

@@ -47,6 +47,14 @@ pub fn removals(shape: Partition, length: Part) -> List<Removal> {
 
       if removal_between(shape, length, top, bottom) is some(removal) { found.push(removal) }
     }
+
+    prove every rest in smaller {
+      every bottom in top..lines.size {
+        if diagrams.is_strip_between(lines, rest, top, bottom) { bottom < top + length }
+      }
+    } by {
+      diagrams.is_longer_than_high(lines, rest, top, bottom)
+    }
   }
 
   found
