@@ -38,6 +38,7 @@ pub fn hook_dimension(shape: Partition) -> Integer {
 // The number of permutations whose cycles have these lengths.
 pub fn class_size(cycles: Partition) -> Integer {
   claim result.value() * theory.centralizer_order(cycles.parts) == theory.factorial(cycles.degree())
+  claim result.value() == theory.class_size(cycles.parts)
 
   // The permutations that commute with one of them can turn each cycle, and swap equal cycles.
   var commuting = Integer.from_int(1)

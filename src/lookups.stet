@@ -52,8 +52,9 @@ pub type Row {
 }
   // It has every class, with its true value and its size.
   claim listing.is_listing(@classes, @shape.degree()) and theory.is_row(@values, @shape.parts)
-  claim @sizes.size == @classes.size
-    and every column, cycles in @classes { @sizes[column] == formulas.class_size(cycles) }
+  claim @sizes.size == @classes.size and every column, cycles in @classes {
+    @sizes[column].value() == theory.class_size(cycles.parts)
+  }
   // Its value on the identity is the hook length formula's dimension.
   claim any column, cycles in @classes {
     cycles.is_identity() and @values[column] == formulas.hook_dimension(@shape)
@@ -130,21 +131,50 @@ fn check_column(cycles: Partition, values: [Integer], dimensions: [Integer]) {
 // How many times the target occurs in the product of the factors.
 pub fn multiplicity(target: Partition, factors: [Partition]) -> Nat {
   require factors.all(factor => factor.degree() == target.degree())
+  claim if succeeds {
+    theory.is_multiplicity(result.value(), target.parts, factors)
+  }
+
+  // Every row that it uses has passed its checks.
+  claim if succeeds {
+    Row.of_shape(target) returned _ and every factor in factors { Row.of_shape(factor) returned _ }
+  }
 
   // A row that's named again, as in a power, is only calculated once.
   first = Row.of_shape(target)
   var known = Map.of_pairs([(target, first.values)])
   var product = List.filled(first.values.size, Integer.from_int(1))
-  for factor in factors {
+  for done, factor in factors {
+    invariant every shape, values in known { theory.is_row(values, shape.parts) }
+    invariant every shape, _ in known { Row.of_shape(shape) returned _ }
+    invariant every earlier in factors[..done] { known.has(earlier) }
+    invariant product.size == first.values.size
+    invariant every column, cycles in first.classes {
+      product[column].value() == theory.product(factors[..done], cycles.parts)
+    }
+
     if not known.has(factor) { known[factor] = Row.of_shape(factor).values }
     product = arithmetic.pointwise(product, known[factor])
   }
 
-  inner_product = arithmetic.dot(arithmetic.pointwise(first.sizes, product), first.values)
-  as_multiplicity(inner_product, formulas.group_order(target.degree()))
+  weighted = arithmetic.pointwise(first.sizes, product)
+  count =
+    as_multiplicity(arithmetic.dot(weighted, first.values), formulas.group_order(target.degree()))
+  proof arithmetic.weigh_first(first.sizes, product, weighted, first.values, product.size)
+  proof theory.inner_product_gives_multiplicity(
+    count.value(),
+    target.parts,
+    factors,
+    first.sizes,
+    product,
+    first.values,
+  )
+  count
 }
 
 fn as_multiplicity(inner_product: Integer, order: Integer) -> Nat {
+  claim if succeeds { result.value() * order.value() == inner_product.value() }
+
   quotient = arithmetic.exact_quotient(inner_product, order) else fail FailedCheck.fractional
   if quotient.negative { fail FailedCheck.negative }
   quotient.magnitude

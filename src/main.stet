@@ -13,6 +13,7 @@ import ./overflows
 import ./partition { Degree, Partition }
 import ./products
 import ./reports
+import ./theory
 
 // Exact character tables of the symmetric groups.
 type Command =
@@ -52,6 +53,15 @@ fn run(command: Command, print: fn([u8]) fails io.Error) {
   claim before show_product(factors, _) { command == :product(factors) }
   claim before reports.print_row(shown, _) { command == :row(shown.shape) }
   claim before reports.print_column(shown, _) { command == :column(shown.cycles) }
+  claim before reports.print_number(shown, _) {
+    match command {
+      :value(entry) => lookups.value(entry.shape, entry.cycles) returned _
+        and shown.value() == theory.character(entry.shape.parts, entry.cycles.parts)
+      :multiplicity(asked) => lookups.multiplicity(asked.target, asked.factors) returned _
+        and theory.is_multiplicity(shown.value(), asked.target.parts, asked.factors)
+      else => false
+    }
+  }
 
   // It doesn't succeed without answering.
   claim if succeeds and command is :partitions(degree) {
@@ -64,6 +74,7 @@ fn run(command: Command, print: fn([u8]) fails io.Error) {
   claim if succeeds and command is :product(factors) { show_product(factors, _) returned _ }
   claim if succeeds and command is :row(_) { reports.print_row returned _ }
   claim if succeeds and command is :column(_) { reports.print_column returned _ }
+  claim if succeeds and command is :value(_) | :multiplicity(_) { reports.print_number returned _ }
 
   match command {
     :partitions(degree) => listing.each_partition(degree, partition => print("{partition}\n"))
@@ -71,10 +82,13 @@ fn run(command: Command, print: fn([u8]) fails io.Error) {
     :check(degree) => check_versions(degree, print)
     :overflows(degree) => show_overflows(degree, print)
     :product(factors) => show_product(factors, print)
-    :value(entry) => print("{lookups.value(entry.shape, entry.cycles)}\n")
+    :value(entry) => reports.print_number(lookups.value(entry.shape, entry.cycles), print)
     :row(shape) => reports.print_row(Row.of_shape(shape), print)
     :column(cycles) => reports.print_column(Column.of_class(cycles), print)
-    :multiplicity(asked) => print("{lookups.multiplicity(asked.target, asked.factors)}\n")
+    :multiplicity(asked) => {
+      count = lookups.multiplicity(asked.target, asked.factors)
+      reports.print_number(count.to_integer(), print)
+    }
   }
 }
 
@@ -148,6 +162,11 @@ fn show_product(factors: Factors, print: fn([u8]) fails io.Error) {
         and positions.size == factors.size
         and every i, factor in factors { shown.grid.partitions.get(positions[i]) == factor }
     }
+  }
+
+  // Each multiplicity is the one that `multiplicity` would print.
+  claim before reports.print_decomposition(shown, multiplicities, _) {
+    products.are_multiplicities(multiplicities, shown.grid, factors)
   }
 
   claim if succeeds { reports.print_decomposition returned _ }

@@ -1,9 +1,13 @@
 // Multiplies rows class by class, and writes the result as a sum of rows.
+part proofs/products
+
 import big { Integer, Nat }
 import ./arithmetic
 import ./character_table { CharacterTable }
 import ./formulas
 import ./grid { Grid }
+import ./partition { Partition }
+import ./theory
 
 // None of these can happen to a product of true characters.
 pub table NotACharacter | message: LogLine {
@@ -34,6 +38,18 @@ spec fn value_at(grid: Grid, row: Int, column: Int) -> Int {
   if is_inside { grid.rows[row][column].value() } else { 0 }
 }
 
+// Whether the shapes are those of the rows at these positions.
+pub spec fn are_shapes_at(shapes: [Partition], grid: Grid, positions: [Size]) -> Bool {
+  positions.size == shapes.size
+    and every i, shape in shapes { grid.partitions.get(positions[i]) == shape }
+}
+
+pub spec fn are_multiplicities(counts: [Nat], grid: Grid, factors: [Partition]) -> Bool {
+  counts.size == grid.partitions.size and every row, target in grid.partitions {
+    theory.is_multiplicity(counts[row].value(), target.parts, factors)
+  }
+}
+
 // Returns how many times each row occurs in the product of the rows at these positions.
 pub fn decompose(characters: CharacterTable, factors: [Size]) -> List<Nat> {
   require factors.all(factor => factor < characters.grid.rows.size)
@@ -47,7 +63,24 @@ pub fn decompose(characters: CharacterTable, factors: [Size]) -> List<Nat> {
     }
   }
 
-  multiplicities_in(characters.grid, multiply(characters.grid, factors))
+  // Each is the number that `lookups.multiplicity` is proved to give for the same shapes.
+  claim every shapes: [Partition] {
+    if succeeds and are_shapes_at(shapes, characters.grid, factors) {
+      are_multiplicities(result, characters.grid, shapes)
+    }
+  }
+
+  grid = characters.grid
+  product = multiply(grid, factors)
+  multiplicities = multiplicities_in(grid, product)
+  spec sizes = grid.class_sizes()
+  prove every shapes: [Partition] {
+    if are_shapes_at(shapes, grid, factors) { are_multiplicities(multiplicities, grid, shapes) }
+  } by {
+    are_true_multiplicities(multiplicities, grid, sizes, product, factors, shapes)
+  }
+
+  multiplicities
 }
 
 fn multiply(grid: Grid, factors: [Size]) -> List<Integer> {
@@ -75,11 +108,20 @@ fn multiplicities_in(grid: Grid, values: [Integer]) -> List<Nat> {
     every column, value in values { sum_at(grid, result, column, result.size) == value.value() }
   }
 
+  claim if succeeds {
+    every at, row in grid.rows {
+      result[at].value() * theory.factorial(grid.degree)
+        == arithmetic.weighted_sum(grid.class_sizes(), values, row, row.size)
+    }
+  }
+
   order = formulas.group_order(grid.degree)
-  weighted = arithmetic.pointwise(grid.class_sizes(), values)
+  sizes = grid.class_sizes()
+  weighted = arithmetic.pointwise(sizes, values)
   var multiplicities = List<Nat>()
   for row in grid.rows {
     inner_product = arithmetic.dot(weighted, row)
+    proof arithmetic.weigh_first(sizes, values, weighted, row, row.size)
     quotient = arithmetic.exact_quotient(inner_product, order) else fail NotACharacter.fractional
     if quotient.negative { fail NotACharacter.negative }
     multiplicities.push(quotient.magnitude)

@@ -1,5 +1,5 @@
 // What the commands print. A large table is printed a line at a time, and never held as text.
-import big { Nat }
+import big { Integer, Nat }
 import io
 import ./character_table { CharacterTable }
 import ./identities { Audit }
@@ -68,6 +68,8 @@ pub fn print_decomposition(
 
   print_aligned(lines.size, print, line => lines[line])
 }
+
+pub fn print_number(number: Integer, print: fn([u8]) fails io.Error) { print("{number}\n") }
 
 pub fn print_row(row: Row, print: fn([u8]) fails io.Error) {
   print_aligned(row.classes.size + 1, print, line => {

@@ -1,9 +1,11 @@
 // What a true character value is, for claims to refer to. None of this is built into the program.
 import big { Integer }
+import ./arithmetic
 import ./diagrams
 import ./enumeration
 import ./grid { Grid }
 import ./listing
+import ./partition { Partition }
 
 // A shape's value on the class with these cycles, by the Murnaghan-Nakayama rule as textbooks give
 // it. The sum is over every diagram that's smaller by the first cycle's length.
@@ -45,7 +47,54 @@ pub spec fn is_table(grid: Grid) -> Bool {
   }
 }
 
+// Whether the target occurs this many times in the product of the factors. That's the mean, over
+// all the permutations, of the product's value times the target's. Only one number can be.
+pub spec fn is_multiplicity(count: Int, target: [Int], factors: [Partition]) -> Bool {
+  count * factorial(target.sum()) == sum_over(enumeration.partitions(target.sum()), target, factors)
+}
+
+spec fn sum_over(classes: [[Int]], target: [Int], factors: [Partition]) -> Int {
+  classes.sum(cycles => class_size(cycles) * product(factors, cycles) * character(target, cycles))
+}
+
+// The product of the factors' values on one class.
+pub spec fn product(factors: [Partition], cycles: [Int]) -> Int {
+  last = factors.last() else return 1
+  product(factors[..factors.size - 1], cycles) * character(last.parts, cycles)
+}
+
+// The inner product of the true values, divided by N!, is the multiplicity.
+pub proof fn inner_product_gives_multiplicity(
+  count: Int,
+  target: [Int],
+  factors: [Partition],
+  sizes: [Integer],
+  values: [Integer],
+  row: [Integer],
+) {
+  require is_row(row, target), sizes.size == row.size, values.size == row.size
+  require every column, cycles in enumeration.partitions(target.sum()) {
+    sizes[column].value() == class_size(cycles)
+      and values[column].value() == product(factors, cycles)
+  }
+
+  require count * factorial(target.sum()) == arithmetic.weighted_sum(sizes, values, row, row.size)
+  claim is_multiplicity(count, target, factors)
+
+  classes = enumeration.partitions(target.sum())
+  prove every end in 0..=row.size {
+    arithmetic.weighted_sum(sizes, values, row, end) == sum_over(classes[..end], target, factors)
+  }
+}
+
+pub spec fn class_size(cycles: [Int]) -> Int {
+  commuting = centralizer_order(cycles)
+  if commuting == 0 { 0 } else { factorial(cycles.sum()) / commuting }
+}
+
 pub spec fn factorial(n: Int) -> Int {
+  claim result >= 1
+
   if n <= 0 { 1 } else { factorial(n - 1) * n }
 }
 
