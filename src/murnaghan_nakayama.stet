@@ -45,28 +45,29 @@ pub fn calculate_column(cycles: Partition) -> List<Integer> {
     invariant theory.is_column(values, cycles.parts[at..])
 
     positions = positions_in(shapes)
-    later = cycles.parts[at..]
-    shapes = listing.list(later.sum())
-    values = parallel.map(shapes, shape => value_from(shape, later, positions, values))
+    shapes = listing.list(cycles.parts[at..].sum())
+    values = next_column(shapes, cycles.parts[at..], positions, values)
   }
 
   values
 }
 
-// `smaller` is the column of all the cycles but the first.
-fn value_from(
-  shape: Partition,
+// `smaller` is the column of all the cycles but the first, and `positions` has its shapes.
+fn next_column(
+  shapes: [Partition],
   cycles: [Part],
   positions: Map<Partition, Size>,
   smaller: [Integer],
-) -> Integer {
-  proved require cycles.size > 0, shape.parts.sum() == cycles.sum()
+) -> List<Integer> {
+  proved require cycles.size > 0, listing.is_listing(shapes, cycles.sum())
   proved require are_positions(positions), theory.is_column(smaller, cycles[1..])
-  claim result.value() == theory.character(shape.parts, cycles)
+  claim theory.is_column(result, cycles)
 
-  terms = terms_of(shape, cycles[0], positions)
-  proof terms_give_value(terms, shape.parts, cycles, smaller)
-  signed_sum(terms, smaller)
+  parallel.map(shapes, shape => {
+    terms = terms_of(shape, cycles[0], positions)
+    proof terms_give_value(terms, shape.parts, cycles, smaller)
+    signed_sum(terms, smaller)
+  })
 }
 
 fn positions_in(shapes: [Partition]) -> Map<Partition, Size> {
