@@ -21,7 +21,6 @@ pub fn value(shape: Partition, cycles: Partition) -> Integer {
   for at, length in cycles.parts {
     invariant worth(left, cycles.parts[at..]) == theory.character(shape.parts, cycles.parts)
 
-    prove cycles.parts[at..] == [length] + cycles.parts[at + 1..]
     left = without_strips(left, length)
   }
 

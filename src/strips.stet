@@ -30,12 +30,14 @@ pub fn removals(shape: Partition, length: Part) -> List<Removal> {
   spec smaller = enumeration.partitions(lines.sum() - length)
   var found = List<Removal>()
   for top in 0..lines.size {
+    // Every strip that starts above this line has been found.
     invariant every rest in smaller {
       if comes_before(lines, rest, top, top) { found.any(removal => removal.rest.parts == rest) }
     }
 
     // A strip has a box in each of its lines. Stopping there keeps a tall shape quick.
     for bottom in top..min(top + length, lines.size) {
+      // Only true strips have been kept.
       invariant every removal in found { is_removal(removal, lines, length) }
       invariant found.all_distinct(removal => removal.rest.parts)
       invariant every removal in found { comes_before(lines, removal.rest.parts, top, bottom) }

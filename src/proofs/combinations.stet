@@ -32,18 +32,11 @@ proof fn removals_give_value(removals: [Removal], shape: [Int], length: Int, cyc
 
   size = shape.sum() - length
   smaller = enumeration.partitions(size)
-  enumeration.has_each_once([], size)
   prove every removal in removals { smaller.has(removal.rest.parts) } by {
     enumeration.has_each_once(removal.rest.parts, size)
   }
 
   sum_among(removals, shape, cycles, smaller)
-  sum_same(
-    removals,
-    removal => term_of(removal, cycles),
-    removal => term_among(smaller, removal, cycles),
-  )
-  prove ([length] + cycles)[1..] == cycles
 }
 
 spec fn term_among(smaller: [[Int]], removal: Removal, cycles: [Int]) -> Int {
@@ -74,12 +67,6 @@ proof fn sum_among(removals: [Removal], shape: [Int], cycles: [Int], smaller: [[
     sum_differs_at(
       removals,
       at,
-      removal => term_among(smaller, removal, cycles),
-      removal => term_among(earlier, removal, cycles),
-    )
-  } else {
-    sum_same(
-      removals,
       removal => term_among(smaller, removal, cycles),
       removal => term_among(earlier, removal, cycles),
     )
