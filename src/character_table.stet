@@ -1,5 +1,5 @@
-// A table that has passed its checks. Every command that shows exact values takes them from one of
-// these, and only this module can make one.
+// A table that has passed its checks. Every command but the lookups takes its exact values from one
+// of these, and only this module can make one.
 import ./formulas
 import ./grid { Grid }
 import ./identities

@@ -17,7 +17,7 @@ pub table FailedCheck  | message: LogLine {
   wrong_dimension      | "a dimension differs from the hook length formula's"
   wrong_row_squares    | "a row's squares times the class sizes don't add up to N!"
   wrong_column_squares | "the column's squares don't add up to N! divided by its class's size"
-  wrong_column_sum     | "the column's values times the dimensions don't add up to 0, or N! for the identity"
+  wrong_column_sum     | "the column's values times the dimensions have the wrong sum"
   fractional           | "the multiplicity isn't a whole number"
   negative             | "the multiplicity is negative"
 }
