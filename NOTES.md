@@ -1,7 +1,10 @@
 # Notes
 
 ## Open questions
-None.
+1. Should `product --values` show a product that isn't a character? The values may be any integers,
+   so a multiplicity can come out negative or fractional, as in `product 3 --values 0,2,0` or
+   `product 3 --values 0,0,1`. SPEC.md and rule 4 forbid that, so for now it prints nothing, says
+   which fault it found, and exits with 1. Showing a difference of rows would mean changing rule 4.
 
 ## Rules that must always hold
 1. Every value that I'm shown as exact is the true one, however large it is.
@@ -15,6 +18,8 @@ None.
    where that table is too large to make.
 8. I'm never shown a row, a column or a multiplicity that fails its checks.
 9. A multiplicity that I look up is the one in the whole decomposition of that product.
+10. Each value that I give is used exactly, on the class at its place in the listing.
+11. Giving a row's own values prints the same as naming that row.
 
 ## Other rules
 - The old module's "short integers" have 16 bits, from -32,768 to 32,767.
@@ -38,6 +43,9 @@ None.
   A wrong entry that wrapping doesn't account for is listed as `unexplained`.
 - The number of wraps is a net count, and is negative for a value that ran off the bottom.
 - `product` takes one row or more, all of the same N, and leaves out rows whose multiplicity is 0.
+- Only the whole product has to be a character. A list of `--values` needn't be one by itself.
+- A value may have leading zeros, and `-0` is 0. A `+` makes the list malformed.
+- A list of the wrong length exits with 2 even if its table would be refused for its size.
 - `row` and `column` print a line for every partition, even where the value is 0. `multiplicity`
   prints 0 for a row that `product` leaves out.
 - A lookup is checked exactly before anything is printed. If a check fails, it prints nothing, says
