@@ -1,15 +1,16 @@
-// Multiplies rows class by class, and writes the result as a sum of rows.
+// Multiplies rows and given values class by class, and writes the result as a sum of rows.
 part proofs/products
 
 import big { Integer, Nat }
 import ./arithmetic
 import ./character_table { CharacterTable }
+import ./class_values { ClassValues }
 import ./formulas
 import ./grid { Grid }
 import ./partition { Partition }
 import ./theory
 
-// None of these can happen to a product of true characters.
+// None of these can happen to a product of true characters. Given values can cause the first two.
 pub table NotACharacter | message: LogLine {
   fractional            | "a multiplicity isn't a whole number"
   negative              | "a multiplicity is negative"
@@ -24,6 +25,12 @@ pub NotACharacter is Shown {
 spec fn product_at(grid: Grid, factors: [Size], column: Int, count: Int) -> Int {
   if not (0 < count <= factors.size) { return 1 }
   product_at(grid, factors, column, count - 1) * value_at(grid, factors[count - 1], column)
+}
+
+// The product of the values that the first `count` lists give one class.
+spec fn given_at(given: [ClassValues], column: Int, count: Int) -> Int {
+  if not (0 < count <= given.size and 0 <= column < given[count - 1].values.size) { return 1 }
+  given_at(given, column, count - 1) * given[count - 1].values[column].value()
 }
 
 // The sum of the first `count` rows' values on one class, each taken as often as its multiplicity.
@@ -50,32 +57,41 @@ pub spec fn are_multiplicities(counts: [Nat], grid: Grid, factors: [Partition]) 
   }
 }
 
-// Returns how many times each row occurs in the product of the rows at these positions.
-pub fn decompose(characters: CharacterTable, factors: [Size]) -> List<Nat> {
+// Returns how many times each row occurs in the product of the rows at these positions and the
+// given values. It fails if that product isn't a character.
+pub fn decompose(
+  characters: CharacterTable,
+  factors: [Size],
+  given: [ClassValues] = [],
+) -> List<Nat> {
   require factors.all(factor => factor < characters.grid.rows.size)
+  require given.all(list => list.values.size == characters.grid.rows.size)
 
   // A multiplicity is a Nat, so it's whole and not negative. On every class, the rows taken that
   // many times add up to the product.
   claim if succeeds {
     grid = characters.grid
     result.size == grid.rows.size and every column in 0..grid.rows.size {
-      sum_at(grid, result, column, result.size) == product_at(grid, factors, column, factors.size)
+      sum_at(grid, result, column, result.size)
+        == product_at(grid, factors, column, factors.size) * given_at(given, column, given.size)
     }
   }
 
   // Each is the number that `lookups.multiplicity` is proved to give for the same shapes.
   claim every shapes: [Partition] {
-    if succeeds and are_shapes_at(shapes, characters.grid, factors) {
+    if succeeds and given.is_empty() and are_shapes_at(shapes, characters.grid, factors) {
       are_multiplicities(result, characters.grid, shapes)
     }
   }
 
   grid = characters.grid
-  product = multiply(grid, factors)
+  product = multiply(grid, factors, given)
   multiplicities = multiplicities_in(grid, product)
   spec sizes = grid.class_sizes()
   prove every shapes: [Partition] {
-    if are_shapes_at(shapes, grid, factors) { are_multiplicities(multiplicities, grid, shapes) }
+    if given.is_empty() and are_shapes_at(shapes, grid, factors) {
+      are_multiplicities(multiplicities, grid, shapes)
+    }
   } by {
     are_true_multiplicities(multiplicities, grid, sizes, product, factors, shapes)
   }
@@ -83,10 +99,11 @@ pub fn decompose(characters: CharacterTable, factors: [Size]) -> List<Nat> {
   multiplicities
 }
 
-fn multiply(grid: Grid, factors: [Size]) -> List<Integer> {
+fn multiply(grid: Grid, factors: [Size], given: [ClassValues]) -> List<Integer> {
   claim result.size == grid.rows.size
   claim every column, value in result {
-    value.value() == product_at(grid, factors, column, factors.size)
+    value.value()
+      == product_at(grid, factors, column, factors.size) * given_at(given, column, given.size)
   }
 
   var product = List.filled(grid.rows.size, Integer.from_int(1))
@@ -97,6 +114,8 @@ fn multiply(grid: Grid, factors: [Size]) -> List<Integer> {
 
     product = arithmetic.pointwise(product, grid.rows[factor])
   }
+
+  for list in given { product = arithmetic.pointwise(product, list.values) }
 
   product
 }

@@ -63,3 +63,41 @@ test "whole multiplicities from a wrong table are refused, if they don't add up"
   repeated = Grid { ..grid, rows: [integers([1, 1]), integers([1, 1])] }
   expect multiplicities_in(repeated, integers([1, 1])) fails NotACharacter.wrong_sum
 }
+
+fn list_of(values: [Int]) -> ClassValues { ClassValues { values: integers(values) } }
+
+test "a row's own values give the same as the row" {
+  characters = CharacterTable.of_degree(each(0..=6))
+  for named in 0..characters.grid.rows.size {
+    for row, values in characters.grid.rows {
+      own = ClassValues { values }
+      expect decompose(characters, [named], [own]) == decompose(characters, [named, row])
+      expect decompose(characters, [named], [own, own]) == decompose(characters, [row, named, row])
+    }
+  }
+}
+
+type Count = Int where -1 <= it <= 9
+
+test "a sum of rows is taken apart again, unless one is subtracted" (counts: [Count; 7]) {
+  characters = CharacterTable.of_degree(5)
+  columns = List.filled_by(7, column => characters.grid.rows.map(row => row[column]))
+  weights = integers(counts.map(count => Int(count)))
+  sum = ClassValues { values: columns.map(column => arithmetic.dot(weights, column)) }
+  if counts.has(-1) {
+    expect decompose(characters, [0], [sum]) fails NotACharacter.negative
+  } else {
+    expect decompose(characters, [0], [sum]).map(count => count.to_integer()) == weights
+  }
+}
+
+// The row 2,1 is -1, 0, 2, so it hides the middle value.
+test "only the whole product has to be a character" {
+  characters = CharacterTable.of_degree(3)
+  expect decompose(characters, [0], [list_of([1, 8, 1])]) fails NotACharacter.fractional
+  expect "{decompose(characters, [1], [list_of([1, 8, 1])])}" == "[0, 1, 0]"
+
+  negated = list_of([-1, -1, -1])
+  expect decompose(characters, [1], [negated]) fails NotACharacter.negative
+  expect "{decompose(characters, [1], [negated, negated])}" == "[0, 1, 0]"
+}
