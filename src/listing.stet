@@ -127,3 +127,14 @@ pub fn count(degree: Degree) -> big.Nat {
 
   ways[degree]
 }
+
+// Whether the number has just this many partitions. It works up from the small numbers, because
+// counting a huge one's is slow.
+pub fn has_count(degree: Degree, expected: Size) -> Bool {
+  wanted = big.Nat.from_u64(u64(expected))
+  for smaller in 0..degree {
+    if count(smaller).compare(wanted) > 0 { return false }
+  }
+
+  count(degree).compare(wanted) == 0
+}

@@ -20,6 +20,15 @@ test "the counts are the published ones" {
   expect "{count(200)}" == "3972999029388"
 }
 
+test "only the true count is accepted, and a huge number's isn't waited for" {
+  degree = each(0..=8)
+  for size in 0..=30 {
+    expect has_count(degree, size) == (size == model(degree, degree).size)
+  }
+
+  expect not has_count(32_767, 65_536)
+}
+
 // `answer_next` replaces the C code's first answer, which should be [3, 1].
 test "a listing is refused if it has something that isn't a partition of the number" {
   Legacy.next_partition.answer_next(each([1, 3], [3, 1, 0], [3, 2, -1], [3, 2], [3], []))

@@ -4,6 +4,7 @@ import error
 import io
 import ./capacity
 import ./character_table { CharacterTable }
+import ./class_values { ClassValues }
 import ./identities { Audit }
 import ./listing
 import ./lookups { Column, Row }
@@ -21,7 +22,7 @@ type Command =
   | table(n: Degree)          // print the character table for N objects
   | check(n: Degree)          // check the old and the exact table against the identities
   | overflows(n: Degree)      // list the entries that the old module gets wrong
-  | product(row: Factors)     // write the product of rows, such as 3,1 and 2^2, as a sum of rows
+  | product(Product)          // multiply rows and any --values V1,V2,... into a sum of rows
   | value(Entry)              // print one entry of the table
   | row(row: Partition)       // print one row's value on every class
   | column(class: Partition)  // print every row's value on one class
@@ -31,6 +32,14 @@ type Shapes = List<Partition> where it.size > 0
 
 type Factors = Shapes
   where it.all(shape => shape.degree() == it[0].degree()), "needs partitions of the same number"
+
+// The lists are read first, so that `--values 1, 2, 3` is blamed on the list and not on a row.
+data Product {
+  given: List<ClassValues>,  // multiply by an integer per class, in the order of partitions N
+  factors: Factors,
+}
+  where given.all(list => listing.has_count(factors[0].degree(), list.values.size)),
+    "--values needs one value for each class"
 
 data Entry { shape: Partition, cycles: Partition }
   where shape.degree() == cycles.degree(), "needs partitions of the same number"
@@ -42,6 +51,7 @@ data Occurrence { target: Partition, word: Word, factors: Shapes }
 type Word = Text where it == "in", "has to be the word in"
 
 Command is cli.Cli
+Product is cli.Cli { given as "--values V1,V2,...", factors as "ROW" }
 Occurrence is cli.Cli { target as "TARGET", word as "IN", factors as "ROW" }
 Entry is cli.Cli { shape as "ROW", cycles as "CLASS" }
 
@@ -50,7 +60,7 @@ fn run(command: Command, print: fn([u8]) fails io.Error) {
   claim before reports.print_table(shown, _) { command == :table(shown.grid.degree) }
   claim before check_versions(degree, _) { command == :check(degree) }
   claim before show_overflows(degree, _) { command == :overflows(degree) }
-  claim before show_product(factors, _) { command == :product(factors) }
+  claim before show_product(asked, _) { command == :product(asked) }
   claim before reports.print_row(shown, _) { command == :row(shown.shape) }
   claim before reports.print_column(shown, _) { command == :column(shown.cycles) }
   claim before reports.print_number(shown, _) {
@@ -71,7 +81,7 @@ fn run(command: Command, print: fn([u8]) fails io.Error) {
   claim if succeeds and command is :table(_) { reports.print_table returned _ }
   claim if succeeds and command is :check(degree) { check_versions(degree, _) returned _ }
   claim if succeeds and command is :overflows(degree) { show_overflows(degree, _) returned _ }
-  claim if succeeds and command is :product(factors) { show_product(factors, _) returned _ }
+  claim if succeeds and command is :product(asked) { show_product(asked, _) returned _ }
   claim if succeeds and command is :row(_) { reports.print_row returned _ }
   claim if succeeds and command is :column(_) { reports.print_column returned _ }
   claim if succeeds and command is :value(_) | :multiplicity(_) { reports.print_number returned _ }
@@ -81,7 +91,7 @@ fn run(command: Command, print: fn([u8]) fails io.Error) {
     :table(degree) => reports.print_table(CharacterTable.of_degree(degree), print)
     :check(degree) => check_versions(degree, print)
     :overflows(degree) => show_overflows(degree, print)
-    :product(factors) => show_product(factors, print)
+    :product(asked) => show_product(asked, print)
     :value(entry) => reports.print_number(lookups.value(entry.shape, entry.cycles), print)
     :row(shape) => reports.print_row(Row.of_shape(shape), print)
     :column(cycles) => reports.print_column(Column.of_class(cycles), print)
@@ -153,29 +163,32 @@ fn show_overflows(degree: Degree, print: fn([u8]) fails io.Error) {
   reports.print_differences(characters.grid.partitions, differences, print)
 }
 
-fn show_product(factors: Factors, print: fn([u8]) fails io.Error) {
-  // What's printed is the decomposition of just the rows that were named.
+fn show_product(asked: Product, print: fn([u8]) fails io.Error) {
+  // What's printed is the decomposition of just the rows that were named and the values given.
   claim before reports.print_decomposition(shown, multiplicities, _) {
-    any products.decompose(used, positions) returned found {
+    any products.decompose(used, positions, given) returned found {
       used == shown
         and found == multiplicities
-        and positions.size == factors.size
-        and every i, factor in factors { shown.grid.partitions.get(positions[i]) == factor }
+        and given == asked.given
+        and positions.size == asked.factors.size
+        and every i, factor in asked.factors { shown.grid.partitions.get(positions[i]) == factor }
     }
   }
 
   // Each multiplicity is the one that `multiplicity` would print.
   claim before reports.print_decomposition(shown, multiplicities, _) {
-    products.are_multiplicities(multiplicities, shown.grid, factors)
+    if asked.given.is_empty() {
+      products.are_multiplicities(multiplicities, shown.grid, asked.factors)
+    }
   }
 
   claim if succeeds { reports.print_decomposition returned _ }
 
-  characters = CharacterTable.of_degree(factors[0].degree())
-  rows = factors.map(
+  characters = CharacterTable.of_degree(asked.factors[0].degree())
+  rows = asked.factors.map(
     shape => Size(characters.grid.partitions.find(shape) else panic("every partition is listed"))
   )
-  reports.print_decomposition(characters, products.decompose(characters, rows), print)
+  reports.print_decomposition(characters, products.decompose(characters, rows, asked.given), print)
 }
 
 fn main() -> u8 {

@@ -120,6 +120,129 @@ test "a row has to be a partition" with scenarios {
   })
 }
 
+test "values alone are decomposed by naming the row N" with scenarios {
+  expect_output("product 4 --values 0,0,2,2,6", [
+    "row  multiplicity  dimension",
+    "4               1          1",
+    "3,1             1          3",
+    "2^2             1          2",
+  ])
+
+  expect_output("product 0 --values 5", [
+    "row  multiplicity  dimension",
+    "0               5          1",
+  ])
+}
+
+test "a row is multiplied by the values" with scenarios {
+  expect_output("product 5,1 --values 1,0,1,1,3,0,0,7,3,3,15", [
+    "row      multiplicity  dimension",
+    "5,1                 2          5",
+    "4,2                 1          9",
+    "4,1^2               1         10",
+    "3^2                 1          5",
+    "3,2,1               2         16",
+    "2^2,1^2             1          9",
+  ])
+}
+
+test "the values may come before, between or after the rows, and start with a minus"
+    with scenarios {
+  arguments = each(
+    "--values -1,0,-1,1,3 2,2",
+    "4 --values -1,0,-1,1,3 2,2",
+    "2,2 --values -1,0,-1,1,3",
+    "2,2 --values=-1,0,-1,1,3",
+  )
+
+  expect_output("product {arguments}", [
+    "row    multiplicity  dimension",
+    "3,1               1          3",
+    "2,1^2             1          3",
+  ])
+}
+
+test "large values are used exactly" with scenarios {
+  zeros = "0".repeat(15)
+  expect_output("product 3 --values 1{zeros},1{zeros.repeat(2)},1{zeros.repeat(3)}", [
+    "row                                   multiplicity  dimension",
+    "3    166666666666667166666666666667000000000000000          1",
+    "2,1  333333333333333333333333333333000000000000000          2",
+    "1^3  166666666666666166666666666667000000000000000          1",
+  ])
+}
+
+test "each list of values is one more factor" with scenarios {
+  expect_output("product 3,1 --values 0,1,0,2,4 1^4 --values 0,0,2,2,6", [
+    "row    multiplicity  dimension",
+    "4                 2          1",
+    "3,1               8          3",
+    "2^2               6          2",
+    "2,1^2            10          3",
+    "1^4               4          1",
+  ])
+}
+
+test "a product that's 0 on every class has only the heading" with scenarios {
+  expect_output("product 2,1 --values {each("0,0,0", "0,7,0")}", ["row  multiplicity  dimension"])
+}
+
+test "a product that isn't a character is withheld" with scenarios {
+  (values, fault) = each(("0,2,0", "is negative"), ("0,0,1", "isn't a whole number"))
+  message = "the decomposition is withheld, because a multiplicity {fault}"
+  expect_refusal("product 3 --values {values}", 1, message)
+}
+
+test "a list that's too short or too long is refused before its table is" with scenarios {
+  arguments = each(
+    "3,1 --values 0,2,2,6",
+    "3,1 --values 0,0,0,2,2,6",
+    "3 --values 1,1,1 --values 1,1",
+    "3 --values 1,1 --values 1,1,1",
+    "0 --values 1,1",
+    "32767 --values 1,1,1",
+  )
+
+  expect_refusal("product {arguments}", 2, "--values needs one value for each class (see --help)")
+}
+
+test "a list that's missing or malformed is refused by name" with scenarios {
+  list = each("", "--values 1,1,1", "0,1.5,3", "1,1,1,", "+1,1,1", "-x,1,1", "1, 1, 1")
+  with_tool(() => {
+    refusal = run_command("product 2,1 --values {list}")
+    expect refusal.exit_code == 2 and refusal.stdout == ""
+    expect refusal.stderr.starts_with("chartab: --values ")
+  })
+}
+
+test "values still need a row" with scenarios {
+  message = "too few arguments for ROW...: expected at least 1 (see --help)"
+  expect_refusal("product --values 1,1,1", 2, message)
+}
+
+test "only product takes values" with scenarios {
+  command = each(
+    "partitions 3",
+    "table 3",
+    "check 3",
+    "overflows 3",
+    "value 3 3",
+    "row 3",
+    "column 3",
+    "multiplicity 3 in 3",
+  )
+
+  expect_refusal("{command} --values 1,1,1", 2, "unknown option --values (see --help)")
+}
+
+test "the help gives the option" with scenarios {
+  arguments = each("--help", "product --help")
+  with_tool(() => {
+    help = run_command(arguments)
+    expect help.exit_code == 0 and help.stdout.contains(" --values V1,V2,... ")
+  })
+}
+
 test "one value is printed alone" with scenarios {
   (arguments, value) = each(
     ("0 0", "1"),
