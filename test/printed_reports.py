@@ -1,5 +1,5 @@
 #!/usr/bin/env python3
-"""Works out what the built program, $PROGRAM, should print for check and for a huge product."""
+"""Works out what the built program, $PROGRAM, should print for check and for huge products."""
 import math
 import os
 import subprocess
@@ -50,3 +50,16 @@ assert [line.split() for line in run("product", *["2,1"] * power)[1:]] == [
     ["2,1", middle, "2"],
     ["1^3", outer, "1"],
 ]
+
+# One value with nearly as many digits as Linux allows in an argument, and a negative one beside it.
+# Any values that are multiples of 6 and small beside the identity's make a character of 3.
+cycle, swap, identity = -6 * 7**6_000, 6 * 11**5_000, 6 * 3**240_000
+given = f"{cycle},{swap},{identity}"
+assert [line.split() for line in run("product", "3", "--values", given)[1:]] == [
+    ["3", str((2 * cycle + 3 * swap + identity) // 6), "1"],
+    ["2,1", str((identity - cycle) // 3), "2"],
+    ["1^3", str((2 * cycle - 3 * swap + identity) // 6), "1"],
+]
+
+# Thousands of lists give the same as naming their row that often.
+assert run("product", "3", *["--values", "-1,0,2"] * power) == run("product", *["2,1"] * power)

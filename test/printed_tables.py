@@ -98,10 +98,21 @@ def check_product(n, classes, rows):
         assert dot(multiplicities, values) == math.prod(rows[shape][column] for shape in factors)
 
 
+# Counts the pairs of objects that each permutation leaves in place. By Young's rule, they're the sum
+# of three rows.
+def check_given_values(n, classes, rows):
+    cycle_lists = [parts_of(cycles) for cycles in classes]
+    pairs = [math.comb(cycles.count(1), 2) + cycles.count(2) for cycles in cycle_lists]
+    terms = run("product", str(n), "--values", ",".join(map(str, pairs)))[1:]
+    shapes = [f"{n}", f"{n - 1},1", f"{n - 2},2"]
+    assert terms == [[shape, "1", str(rows[shape][-1])] for shape in shapes]
+
+
 def check_commands(n):
     classes, rows = checked_table(n)
     check_overflows(n, classes, rows)
     check_product(n, classes, rows)
+    check_given_values(n, classes, rows)
 
 
 if sys.argv[1:]:
