@@ -85,3 +85,24 @@ pub proof fn ends_with_ones(total: Int, largest: Int) {
   if total == 0 { return }
   if largest == 1 { ends_with_ones(total - 1, 1) } else { ends_with_ones(total, largest - 1) }
 }
+
+// A larger number has at least as many partitions.
+pub proof fn counts_rise(smaller: Int, larger: Int) {
+  require 0 <= smaller <= larger
+  decreases larger
+  claim partitions(smaller).size <= partitions(larger).size
+
+  if smaller == larger { return }
+  counts_rise(smaller, larger - 1)
+  one_more_has_as_many(larger - 1, larger)
+}
+
+proof fn one_more_has_as_many(total: Int, largest: Int) {
+  require largest >= 1
+  decreases (largest, total)
+  claim with_parts_up_to(total, largest).size <= with_parts_up_to(total + 1, largest).size
+
+  if total < 0 { return }
+  one_more_has_as_many(total - largest, largest)
+  if largest > 1 { one_more_has_as_many(total, largest - 1) }
+}

@@ -131,8 +131,11 @@ pub fn count(degree: Degree) -> big.Nat {
 // Whether the number has just this many partitions. It works up from the small numbers, because
 // counting a huge one's is slow.
 pub fn has_count(degree: Degree, expected: Size) -> Bool {
+  claim result == (enumeration.partitions(degree).size == expected)
+
   wanted = big.Nat.from_u64(u64(expected))
   for smaller in 0..degree {
+    proof enumeration.counts_rise(smaller, degree)
     if count(smaller).compare(wanted) > 0 { return false }
   }
 

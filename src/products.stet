@@ -115,7 +115,14 @@ fn multiply(grid: Grid, factors: [Size], given: [ClassValues]) -> List<Integer> 
     product = arithmetic.pointwise(product, grid.rows[factor])
   }
 
-  for list in given { product = arithmetic.pointwise(product, list.values) }
+  for done, list in given {
+    invariant every column, value in product {
+      value.value()
+        == product_at(grid, factors, column, factors.size) * given_at(given, column, done)
+    }
+
+    product = arithmetic.pointwise(product, list.values)
+  }
 
   product
 }
