@@ -1,4 +1,5 @@
-// Why inner products of a true table's rows give the multiplicities that the theory defines.
+// Why inner products of a true table's rows give the multiplicities that the theory defines, and
+// why a row's own values can stand for it.
 part of products
 
 proof fn are_true_multiplicities(
@@ -59,4 +60,76 @@ proof fn is_true_product(
     == theory.product(shapes[..count], grid.partitions[column].parts)
 
   if count > 0 { is_true_product(grid, factors, shapes, column, count - 1) }
+}
+
+// Leaving out one of the rows and giving its own values instead changes neither the product nor its
+// decomposition, wherever the row and the list stand among the other factors.
+pub proof fn own_values_stand_for_the_row(
+  characters: CharacterTable,
+  factors: [Size],
+  given: [ClassValues],
+  fewer_factors: [Size],
+  more_given: [ClassValues],
+  row_at: Int,
+  list_at: Int,
+) {
+  require every factor in factors { factor < characters.grid.rows.size }
+  require every list in more_given { list.values.size == characters.grid.rows.size }
+  require 0 <= row_at < factors.size, fewer_factors == factors[..row_at] + factors[row_at + 1..]
+  require 0 <= list_at < more_given.size, given == more_given[..list_at] + more_given[list_at + 1..]
+  require more_given[list_at].values == characters.grid.rows[factors[row_at]]
+  claim if multiply(characters.grid, factors, given) returns by_name {
+    if multiply(characters.grid, fewer_factors, more_given) returns by_values {
+      by_values == by_name
+    }
+  }
+
+  claim if decompose(characters, factors, given) returns by_name {
+    if decompose(characters, fewer_factors, more_given) returns by_values { by_values == by_name }
+  }
+
+  grid = characters.grid
+  prove every column in 0..grid.rows.size {
+    product_at(grid, fewer_factors, column, fewer_factors.size)
+        * given_at(more_given, column, more_given.size)
+      == product_at(grid, factors, column, factors.size) * given_at(given, column, given.size)
+  } by {
+    take_out_row(grid, factors, fewer_factors, row_at, column, fewer_factors.size)
+    take_out_list(more_given, given, list_at, column, given.size)
+  }
+
+  prove every a: Integer, b: Integer {
+    if a.value() == b.value() { a == b }
+  } by {
+    a.equals_by_value(b)
+  }
+}
+
+proof fn take_out_row(grid: Grid, all: [Size], rest: [Size], at: Int, column: Int, count: Int) {
+  require 0 <= at < all.size, rest == all[..at] + all[at + 1..], 0 <= count <= rest.size
+  claim if count <= at {
+    product_at(grid, all, column, count) == product_at(grid, rest, column, count)
+  }
+
+  claim if count >= at {
+    product_at(grid, all, column, count + 1)
+      == product_at(grid, rest, column, count) * value_at(grid, all[at], column)
+  }
+
+  if count > 0 { take_out_row(grid, all, rest, at, column, count - 1) }
+}
+
+proof fn take_out_list(all: [ClassValues], rest: [ClassValues], at: Int, column: Int, count: Int) {
+  require 0 <= at < all.size, rest == all[..at] + all[at + 1..], 0 <= count <= rest.size
+  require every list in all { 0 <= column < list.values.size }
+  claim if count <= at {
+    given_at(all, column, count) == given_at(rest, column, count)
+  }
+
+  claim if count >= at {
+    given_at(all, column, count + 1)
+      == given_at(rest, column, count) * all[at].values[column].value()
+  }
+
+  if count > 0 { take_out_list(all, rest, at, column, count - 1) }
 }
