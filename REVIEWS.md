@@ -46,3 +46,48 @@ No wrong number was found. There are two small bugs: one of speed, and one in a 
 - **A size that won't fit can be started,** as NOTES.md says and an earlier ticket settled. With
   `STET_MEMORY=240M`, `table 25` was started and used 265 MB. With 24 GB, `table 36` is started with
   no warning. By README.md's figures it would need over 30 GB. It was stopped after a second.
+
+## 2027-01-07, a second look, of 1289ca9
+
+No wrong number was found. There's one small bug of speed, which widens the first one above. The
+code hasn't changed since that review, so its bugs and its questions for the owner still stand.
+
+### What was tried
+- Larger sizes than before, against new models in C++ and Python. All of these agreed:
+  - Every line of `table`, `overflows` and `check` from 17 to 26, with the old module's counts,
+    first faults and wraps.
+  - 300 lines each of rows at 45 and 60, and of columns at 52 and 60.
+  - 200 values of thin rows, with N around 128 and 256 and up to 32,767.
+  - 40 multiplicities from 33 to 42, against the rule for moving one box.
+- About 4,900 spellings of a partition, most of them malformed, against a separate reader. They had
+  other scripts' digits, line ends, and numbers just past 2^16, 2^32, 2^64 and 2^128.
+- The program's own output as its input: each row of 0, 1, 7 and 12, given back as `--values`.
+- Times, which were in line with README.md: slow rows and columns at 52. Also `partitions 70`, a
+  thin row and a column of 70, and a 1,000th power at 40, which each took under 30 seconds.
+- Trouble during a run: four signals, a minute's pause, a stalled reader on a nonblocking pipe, the
+  C code's process killed, and the program replaced. Also its library cut short, closed standard
+  streams, an empty environment, small limits on files and the stack, and odd values of STET_MEMORY
+  and STET_CORES. Each run gave the right answer or a failing exit code.
+
+### Bugs
+1. **`value` takes over a minute on the identity for wide rows too.** Transposing a tall row won't
+   be enough to mend the first bug above. The ticket for lookups asks that a thin row be quick, and
+   here even a row of two lines isn't. The right answer is the hook length formula's dimension,
+   which Python gave in 0.2 seconds or less. The program's answers were right, and it takes an N
+   well past the 60 that the ticket promises for every row. These shared four cores with other runs.
+
+   | Input | Right answer | Took |
+   |-|-|-|
+   | `value 16383,16383 1^32766` | C(32766, 16383) / 16384 | 113 s |
+   | `value 1000^3 1^3000` | 1,420 digits, from 1268652054 | 83 s |
+   | `value 250^4 1^1000` | 585 digits, from 1739951405 | 87 s |
+   | `value 100^5 1^500` | 327 digits, from 4073699129 | 72 s |
+
+### For the owner to decide
+- **`value` can fill the memory with no warning,** as README.md and NOTES.md say, and as the ticket
+  for lookups allows. `value 100^100 100^100` had taken 9.5 GB when it was stopped after 40 seconds.
+- **Two odd failures exit with 101,** which README.md gives only for a crash of the C code. Both
+  come from Stet's runtime, and neither gives a wrong answer.
+  - `--help > /dev/full` does, where a command that can't print exits with 1.
+  - Under `ulimit -f 100`, `table 2` panics, and blames "too many open files". It works under
+    `ulimit -f 1000`.
