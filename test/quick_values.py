@@ -3,6 +3,7 @@
 import itertools
 import math
 import os
+import random
 import resource
 import subprocess
 import sys
@@ -26,6 +27,15 @@ def value(shape, cycles):
     return int(subprocess.check_output(command, preexec_fn=limit_time))
 
 
+def transpose(shape):
+    return [sum(line > column for line in shape) for column in range(shape[0])]
+
+
+def draw_partition(rng, n, count):
+    cuts = [0, *sorted(rng.sample(range(1, n), count - 1)), n]
+    return sorted((b - a for a, b in zip(cuts, cuts[1:])), reverse=True)
+
+
 def dimension(shape):
     """Frobenius's formula, which uses neither strips nor hooks. It's slow for many lines."""
     beads = [part + i for i, part in enumerate(reversed(shape))]
@@ -44,4 +54,19 @@ def check_known_dimensions():
     expect_dimension(range(20, 0, -1), dimension(range(20, 0, -1)))
 
 
+def check_any_dimension(rng):
+    """Rows of any build are quick on the identity, at the largest size."""
+    n = 32767
+    for lines in [1, 2, 3, 7, 20]:
+        shape = draw_partition(rng, n, lines)
+        expected = dimension(shape)
+        expect_dimension(shape, expected)
+        expect_dimension(transpose(shape), expected)
+
+    leg = rng.randrange(n)
+    expect_dimension([n - leg] + [1] * leg, math.comb(n - 1, leg))
+    expect_dimension([181] * 181, dimension([181] * 181))
+
+
 check_known_dimensions()
+check_any_dimension(random.Random(1))
