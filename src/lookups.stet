@@ -4,6 +4,7 @@ import big { Integer, Nat }
 import parallel
 import ./arithmetic
 import ./capacity
+import ./character_table { CharacterTable }
 import ./combinations
 import ./enumeration
 import ./formulas
@@ -28,15 +29,36 @@ pub FailedCheck is Shown {
 
 pub fn value(shape: Partition, cycles: Partition) -> Integer {
   require shape.degree() == cycles.degree()
-  claim if succeeds {
+  claim if cycles.is_identity() {
+    result == formulas.hook_dimension(shape)
+  } else {
     result.value() == theory.character(shape.parts, cycles.parts)
   }
 
-  claim if succeeds and cycles.is_identity() { result == formulas.hook_dimension(shape) }
+  // On the identity, the rule would visit every diagram that fits inside the shape.
+  if cycles.is_identity() { return formulas.hook_dimension(shape) }
+  combinations.value(shape, cycles)
+}
 
-  found = combinations.value(shape, cycles)
-  if cycles.is_identity() { check_dimension(shape, found) }
-  found
+// A value is the one that the whole table has. On the identity, that's because a table's dimensions
+// have been checked against the same formula.
+pub proof fn value_is_the_tables(characters: CharacterTable, row: Size, column: Size) {
+  require row < characters.grid.rows.size, column < characters.grid.rows.size
+
+  spec grid = characters.grid
+  claim if value(grid.partitions[row], grid.partitions[column]) returns found {
+    found.value() == grid.rows[row][column].value()
+  }
+
+  last = grid.partitions.size - 1
+  if grid.partitions[column].is_identity() {
+    enumeration.has_each_once([], grid.degree)
+    prove grid.partitions[column].parts.size == grid.degree
+    prove grid.partitions[last].parts.size == grid.degree
+    prove grid.partitions[column].parts == grid.partitions[last].parts
+    prove column == last
+    prove grid.dimension(row) == formulas.hook_dimension(grid.partitions[row])
+  }
 }
 
 fn check_dimension(shape: Partition, dimension: Integer) {

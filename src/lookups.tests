@@ -1,10 +1,16 @@
-import ./character_table { CharacterTable }
 import ./products
 
 test "a dimension that isn't the hook length formula's is withheld" {
   shape = Partition { parts: [3, 2] }
   expect check_dimension(shape, Integer.from_int(5)) succeeds
   expect check_dimension(shape, Integer.from_int(each(-5, 0, 4, 6))) fails :wrong_dimension
+}
+
+test "each value is the whole table's" {
+  grid = murnaghan_nakayama.calculate(each(0..=10))
+  for row, shape in grid.partitions {
+    for column, cycles in grid.partitions { expect value(shape, cycles) == grid.rows[row][column] }
+  }
 }
 
 test "each row is the whole table's" {

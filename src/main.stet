@@ -5,6 +5,7 @@ import io
 import ./capacity
 import ./character_table { CharacterTable }
 import ./class_values { ClassValues }
+import ./formulas
 import ./identities { Audit }
 import ./listing
 import ./lookups { Column, Row }
@@ -65,8 +66,11 @@ fn run(command: Command, print: fn([u8]) fails io.Error) {
   claim before reports.print_column(shown, _) { command == :column(shown.cycles) }
   claim before reports.print_number(shown, _) {
     match command {
-      :value(entry) => lookups.value(entry.shape, entry.cycles) returned _
-        and shown.value() == theory.character(entry.shape.parts, entry.cycles.parts)
+      :value(entry) => if entry.cycles.is_identity() {
+        shown == formulas.hook_dimension(entry.shape)
+      } else {
+        shown.value() == theory.character(entry.shape.parts, entry.cycles.parts)
+      }
       :multiplicity(asked) => lookups.multiplicity(asked.target, asked.factors) returned _
         and theory.is_multiplicity(shown.value(), asked.target.parts, asked.factors)
       else => false

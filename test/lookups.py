@@ -51,6 +51,11 @@ def check_thin_values():
     assert number("value", "500,500", "1^1000") == math.comb(1000, 500) // 501
     assert number("value", "1^32767", "2,1^32765") == -1
 
+    # The identity's values don't come from the rule, so these try it at the same sizes.
+    assert number("value", "32765,2", "2,1^32765") == 32765 * 32762 // 2 + 1
+    assert number("value", "2^2,1^4996", "2,1^4998") == -(4998 * 4995 // 2 + 1)
+    assert number("value", "500,500", "2,1^998") * 999 == math.comb(1000, 500) // 501 * 498
+
 
 def check_wide_value():
     shape, cycles = "15,10,8,6,5,4,3,2^2,1^5", "7,4^2,3,2^5,1^32"
