@@ -68,5 +68,11 @@ def check_any_dimension(rng):
     expect_dimension([181] * 181, dimension([181] * 181))
 
 
+def check_two_columns():
+    # Frobenius's formula for a swap.
+    assert value([2] * 3000, [2] + [1] * 5998) * 5999 == -dimension([3000] * 2) * 2998
+
+
 check_known_dimensions()
 check_any_dimension(random.Random(1))
+check_two_columns()
