@@ -73,6 +73,26 @@ def check_two_columns():
     assert value([2] * 3000, [2] + [1] * 5998) * 5999 == -dimension([3000] * 2) * 2998
 
 
+def timed_value(shape, cycles):
+    before = resource.getrusage(resource.RUSAGE_CHILDREN).ru_utime
+    found = value(shape, cycles)
+    return found, resource.getrusage(resource.RUSAGE_CHILDREN).ru_utime - before
+
+
+def check_few_columns(rng):
+    """A row with few columns takes about as long as its transpose, on any class."""
+    for columns, n in [(2, 4000), (3, 900), (4, 300), (6, 150)]:
+        for longest in [2, 3, 40]:
+            wide = draw_partition(rng, n, columns)
+            moved = sorted((rng.randint(2, longest) for _ in range(n // 3 // longest)), reverse=True)
+            cycles = moved + [1] * (n - sum(moved))
+            wide_value, wide_seconds = timed_value(wide, cycles)
+            tall_value, tall_seconds = timed_value(transpose(wide), cycles)
+            assert tall_value == (-1) ** (n - len(cycles)) * wide_value
+            assert tall_seconds < 3 * wide_seconds + 1, (wide, tall_seconds, wide_seconds)
+
+
 check_known_dimensions()
 check_any_dimension(random.Random(1))
 check_two_columns()
+check_few_columns(random.Random(2))
