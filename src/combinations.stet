@@ -10,11 +10,23 @@ import ./enumeration
 import ./partition { Degree, Part, Partition }
 import ./strips { Removal }
 import ./theory
+import ./transposes
 
 type Combination = Map<Partition, Integer>
 
 // A shape's value on the class with these cycles.
 pub fn value(shape: Partition, cycles: Partition) -> Integer {
+  claim result.value() == theory.character(shape.parts, cycles.parts)
+
+  // Removing a strip takes time for each line, so a tall shape's transpose is much quicker. For a
+  // shape that's only a little taller than it's wide, it can be slower.
+  if shape.parts.size <= 2 * shape.width() { return value_by_strips(shape, cycles) }
+
+  found = value_by_strips(transposes.transpose(shape), cycles)
+  if transposes.is_odd(cycles) { found.neg() } else { found }
+}
+
+fn value_by_strips(shape: Partition, cycles: Partition) -> Integer {
   claim result.value() == theory.character(shape.parts, cycles.parts)
 
   var left = only(shape)

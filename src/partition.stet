@@ -25,6 +25,9 @@ pub fn Partition.one_part(degree: Degree) -> Partition {
 
 pub fn Partition.degree(self) -> Degree { @parts.sum() }
 
+// The number of columns in the diagram.
+pub fn Partition.width(self) -> Degree { @parts.first() else 0 }
+
 // Whether this is the class of the permutation that moves nothing.
 pub fn Partition.is_identity(self) -> Bool { @parts.all(length => length == 1) }
 

@@ -71,6 +71,10 @@ def check_any_dimension(rng):
 def check_two_columns():
     # Frobenius's formula for a swap.
     assert value([2] * 3000, [2] + [1] * 5998) * 5999 == -dimension([3000] * 2) * 2998
+    assert value([2] * 300 + [1] * 7, [2] + [1] * 605) == int(
+        "-21345296822104808683451413393356679636257833924276558319932656617418935904107317438127338"
+        "4305333129501362430897090515043581882187624851672156530874991043193422711496114129228442616"
+    )
 
 
 def timed_value(shape, cycles):
