@@ -215,6 +215,15 @@ test "a list that's missing or malformed is refused by name" with scenarios {
   })
 }
 
+const values_rule = "--values takes commas and no spaces, and the other arguments are rows."
+const different_numbers = "ROW: needs partitions of the same number (see --help)"
+const malformed_row = "ROW {Partition.misfit} (see --help)"
+
+test "a list typed with spaces isn't blamed on the rows alone" with scenarios {
+  (list, fault) = each(("0 0 2 2 6", different_numbers), ("0,0,2 2,6", malformed_row))
+  expect_refusal("product 4 --values {list}", 2, "{values_rule} {fault}")
+}
+
 test "values still need a row" with scenarios {
   message = "too few arguments for ROW...: expected at least 1 (see --help)"
   expect_refusal("product --values 1,1,1", 2, message)
