@@ -424,3 +424,37 @@ test "an old value that wrapping doesn't explain is marked" {
 
     """
 }
+
+table Argument | typed: Str {
+  row_of_3     | "2,1"
+  also_of_3    | "3"
+  row_of_2     | "2"
+  rising       | "2,6"
+  negative     | "-1"
+  stray_comma  | "1,"
+}
+
+table Spelling | typed: Str {
+  separate     | "--values 1,1,1"
+  joined       | "--values=1,1,1"
+  cut_short    | "--values 1"
+  malformed    | "--values 1,"
+}
+
+test "the rows' fault comes with the rule for --values, just when that's given" (
+  before: List<Argument>,
+  values: Spelling,
+  after: List<Argument>,
+) {
+  first = before.map(argument => argument.typed).join(" ")
+  last = after.map(argument => argument.typed).join(" ")
+  without = run_directly("product {first} {last}".words().list())
+  given = run_directly("product {first} {values.typed} {last}".words().list())
+  expect not without.stderr.contains("--values")
+  if without.stderr.starts_with("chartab: ROW") {
+    message = "chartab: {values_rule} {without.stderr.trim_prefix("chartab: ")}"
+    expect given == CommandResult { exit_code: 2, stderr: message }
+  } else {
+    expect not given.stderr.contains(values_rule)
+  }
+}
