@@ -46,6 +46,8 @@
 - Only the whole product has to be a character. A list of `--values` needn't be one by itself.
 - A value may have leading zeros, and `-0` is 0. A `+` makes the list malformed.
 - A list of the wrong length exits with 2 even if its table would be refused for its size.
+- With `--values`, a fault in the rows is reported with a reminder that `--values` takes commas and
+  no spaces. If a list is malformed as well, that's only reported once the rows are right.
 - `row` and `column` print a line for every partition, even where the value is 0. `multiplicity`
   prints 0 for a row that `product` leaves out.
 - A lookup is checked exactly before anything is printed. If a check fails, it prints nothing, says

@@ -9,6 +9,7 @@ import ./formulas
 import ./identities { Audit }
 import ./listing
 import ./lookups { Column, Row }
+import ./mistakes
 import ./murnaghan_nakayama
 import ./old_table
 import ./overflows
@@ -34,10 +35,10 @@ type Shapes = List<Partition> where it.size > 0
 type Factors = Shapes
   where it.all(shape => shape.degree() == it[0].degree()), "needs partitions of the same number"
 
-// The lists are read first, so that `--values 1, 2, 3` is blamed on the list and not on a row.
+// The rows are read first, so that their fault is reported even if a list is malformed too.
 data Product {
-  given: List<ClassValues>,  // multiply by an integer per class, in the order of partitions N
   factors: Factors,
+  given: List<ClassValues>,  // multiply by an integer per class, in the order of partitions N
 }
   where given.all(list => listing.has_count(factors[0].degree(), list.values.size)),
     "--values needs one value for each class"
@@ -200,7 +201,10 @@ fn main() -> u8 {
   claim if run failed _ { result == 1 }
 
   command = cli.read<Command>("chartab", prints_help: false) catch e {
-    if e.reason is not :help { return cli.report(e) }
+    if e.reason is not :help {
+      message = mistakes.explain(e, Env.args().map(argument => argument[..]))
+      return io.report(2, "chartab: {message} (see --help)")
+    }
 
     // cli needs an operand's name in capitals, but this one is a word to type as it stands.
     for line in e.help { Console.print("{line}".replace("TARGET IN", "TARGET in")) }
