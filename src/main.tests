@@ -187,10 +187,23 @@ test "a product that's 0 on every class has only the heading" with scenarios {
   expect_output("product 2,1 --values {each("0,0,0", "0,7,0")}", ["row  multiplicity  dimension"])
 }
 
-test "a product that isn't a character is withheld" with scenarios {
-  (values, fault) = each(("0,2,0", "is negative"), ("0,0,1", "isn't a whole number"))
-  message = "the decomposition is withheld, because a multiplicity {fault}"
-  expect_refusal("product 3 --values {values}", 1, message)
+fn not_a_character(row: Str, fault: Str) -> Text {
+  "the product with these --values isn't a character, because the multiplicity of row {row} is {fault}"
+}
+
+test "a product that isn't a character is withheld, and its first bad row is named" with scenarios {
+  (arguments, row, fault) = each(
+    ("4 --values 0,0,2,1,6", "4", "fractional"),
+    ("3 --values 0,2,0", "1^3", "negative"),
+    ("3 --values 0,0,1", "3", "fractional"),
+    ("3 --values 0,0,-1", "3", "fractional"),
+    ("3 --values 0,-1,-3", "3", "negative"),
+    ("3 --values 1,1,-2", "3", "fractional"),
+    ("2,1 --values -1,5,-1", "2,1", "negative"),
+    ("0 --values -1", "0", "negative"),
+  )
+
+  expect_refusal("product {arguments}", 1, not_a_character(row, fault))
 }
 
 test "a list that's too short or too long is refused before its table is" with scenarios {
