@@ -471,3 +471,47 @@ test "the rows' fault comes with the rule for --values, just when that's given" 
     expect not given.stderr.contains(values_rule)
   }
 }
+
+// The table of 4 and its class sizes, written out.
+const sizes_of_4 = [6, 8, 3, 6, 1]
+
+const rows_of_4 = [
+  ("4", [1, 1, 1, 1, 1]),
+  ("3,1", [-1, 0, -1, 1, 3]),
+  ("2^2", [0, -1, 2, 0, 2]),
+  ("2,1^2", [1, 0, -1, -1, 3]),
+  ("1^4", [-1, 1, 1, -1, 1]),
+]
+
+type RowOfFour = Int where 0 <= it < 5
+type Weight = Int where -1 <= it <= 3
+
+// Errors of these sizes leave the first row's multiplicity whole, so that later rows are reached.
+const miscounts = [4, 3, 8, 4, 24]
+
+test "a refused product names the first row whose multiplicity is fractional or negative" (
+  factor: RowOfFour,
+  weights: [Weight; 5],
+  errors: [Weight; 5],
+  slip: Weight,
+) {
+  values = List.filled_by(5, at => {
+    List.filled_by(5, row => weights[row] * rows_of_4[row].1[at]).sum()
+      + errors[at] * miscounts[at]
+      + Int(at == slip)
+  })
+
+  (name, factor_row) = rows_of_4[factor]
+  answer = run_directly(["product", name, "--values", values.map(value => "{value}").join(",")])
+  for (row, row_values) in rows_of_4 {
+    total =
+      List.filled_by(5, at => sizes_of_4[at] * factor_row[at] * values[at] * row_values[at]).sum()
+    if total % 24 != 0 or total < 0 {
+      message = not_a_character(row, if total % 24 != 0 { "fractional" } else { "negative" })
+      expect answer == CommandResult { exit_code: 1, stderr: "chartab: {message}" }
+      return
+    }
+  }
+
+  expect answer.exit_code == 0 and answer.stderr == ""
+}
