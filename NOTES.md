@@ -1,10 +1,7 @@
 # Notes
 
 ## Open questions
-1. Should `product --values` show a product that isn't a character? The values may be any integers,
-   so a multiplicity can come out negative or fractional, as in `product 3 --values 0,2,0` or
-   `product 3 --values 0,0,1`. SPEC.md and rule 4 forbid that, so for now it prints nothing, says
-   which fault it found, and exits with 1. Showing a difference of rows would mean changing rule 4.
+None.
 
 ## Rules that must always hold
 1. Every value that I'm shown as exact is the true one, however large it is.
@@ -20,6 +17,8 @@
 9. A multiplicity that I look up is the one in the whole decomposition of that product.
 10. Each value that I give is used exactly, on the class at its place in the listing.
 11. Giving a row's own values prints the same as naming that row.
+12. When a product is refused for my values, the row that's named is the first whose multiplicity is
+    fractional or negative.
 
 ## Other rules
 - The old module's "short integers" have 16 bits, from -32,768 to 32,767.

@@ -2,6 +2,7 @@
 part proofs/products
 
 import big { Integer, Nat }
+import system
 import ./arithmetic
 import ./character_table { CharacterTable }
 import ./class_values { ClassValues }
@@ -10,15 +11,27 @@ import ./grid { Grid }
 import ./partition { Partition }
 import ./theory
 
-// None of these can happen to a product of true characters. Given values can cause the first two.
-pub table NotACharacter | message: LogLine {
-  fractional            | "a multiplicity isn't a whole number"
-  negative              | "a multiplicity is negative"
-  wrong_sum             | "its rows don't add up to the product"
-}
+pub type Fault = fractional | negative
+
+// The first row whose multiplicity can't be a character's. If no values were given, that's the
+// program's own fault.
+pub data NotACharacter { shape: Partition, fault: Fault, has_given: Bool }
 
 pub NotACharacter is Shown {
-  fn text(self) -> LogLine { "the decomposition is withheld, because {@message}" }
+  fn text(self) -> LogLine {
+    product: LogLine = if @has_given { "the product with these --values" } else { "the product" }
+    row = system.unquoted_line("{@shape}")
+    "{product} isn't a character, because the multiplicity of row {row} is {@fault.name}"
+  }
+}
+
+// This can't happen with a true table, whatever values are given.
+pub data WrongSum {}
+
+pub WrongSum is Shown {
+  fn text(self) -> LogLine {
+    "the decomposition is withheld, because its rows don't add up to the product"
+  }
 }
 
 // The product of the first `count` factors' values on one class.
@@ -86,7 +99,7 @@ pub fn decompose(
 
   grid = characters.grid
   product = multiply(grid, factors, given)
-  multiplicities = multiplicities_in(grid, product)
+  multiplicities = multiplicities_in(grid, product, not given.is_empty())
   spec sizes = grid.class_sizes()
   prove every shapes: [Partition] {
     if given.is_empty() and are_shapes_at(shapes, grid, factors) {
@@ -128,7 +141,7 @@ fn multiply(grid: Grid, factors: [Size], given: [ClassValues]) -> List<Integer> 
 }
 
 // A row's multiplicity is its inner product with the values, divided by the group's order.
-fn multiplicities_in(grid: Grid, values: [Integer]) -> List<Nat> {
+fn multiplicities_in(grid: Grid, values: [Integer], has_given: Bool) -> List<Nat> {
   claim if succeeds { result.size == grid.rows.size }
   claim if succeeds {
     every column, value in values { sum_at(grid, result, column, result.size) == value.value() }
@@ -145,16 +158,18 @@ fn multiplicities_in(grid: Grid, values: [Integer]) -> List<Nat> {
   sizes = grid.class_sizes()
   weighted = arithmetic.pointwise(sizes, values)
   var multiplicities = List<Nat>()
-  for row in grid.rows {
+  for at, row in grid.rows {
+    shape = grid.partitions[at]
     inner_product = arithmetic.dot(weighted, row)
     proof arithmetic.weigh_first(sizes, values, weighted, row, row.size)
-    quotient = arithmetic.exact_quotient(inner_product, order) else fail NotACharacter.fractional
-    if quotient.negative { fail NotACharacter.negative }
+    quotient = arithmetic.exact_quotient(inner_product, order)
+      else fail NotACharacter { shape, fault: :fractional, has_given }
+    if quotient.negative { fail NotACharacter { shape, fault: :negative, has_given } }
     multiplicities.push(quotient.magnitude)
   }
 
   for column, value in values {
-    if add_up(grid, multiplicities, column) != value { fail NotACharacter.wrong_sum }
+    if add_up(grid, multiplicities, column) != value { fail WrongSum {} }
   }
 
   multiplicities

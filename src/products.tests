@@ -54,14 +54,28 @@ fn integers(values: [Int]) -> List<Integer> { values.map(value => Integer.from_i
 
 test "values that aren't a character are refused" {
   grid = murnaghan_nakayama.calculate(3)
-  expect multiplicities_in(grid, integers([0, 0, 1])) fails NotACharacter.fractional
-  expect multiplicities_in(grid, integers([0, 2, 0])) fails NotACharacter.negative
+  expect multiplicities_in(grid, integers([0, 0, 1]), true) fails NotACharacter {
+    fault: :fractional,
+    ..,
+  }
+
+  expect multiplicities_in(grid, integers([0, 2, 0]), true) fails NotACharacter {
+    fault: :negative,
+    ..,
+  }
+}
+
+// Only a fault of the program could lead here.
+test "values that weren't given aren't blamed" {
+  refusal = NotACharacter { shape: Partition { parts: [1, 1] }, fault: :negative, has_given: false }
+  expect "{refusal}"
+    == "the product isn't a character, because the multiplicity of row 1^2 is negative"
 }
 
 test "whole multiplicities from a wrong table are refused, if they don't add up" {
   grid = murnaghan_nakayama.calculate(2)
   repeated = Grid { ..grid, rows: [integers([1, 1]), integers([1, 1])] }
-  expect multiplicities_in(repeated, integers([1, 1])) fails NotACharacter.wrong_sum
+  expect multiplicities_in(repeated, integers([1, 1]), true) fails WrongSum {}
 }
 
 fn list_of(values: [Int]) -> ClassValues { ClassValues { values: integers(values) } }
@@ -85,7 +99,7 @@ test "a sum of rows is taken apart again, unless one is subtracted" (counts: [Co
   weights = integers(counts.map(count => Int(count)))
   sum = ClassValues { values: columns.map(column => arithmetic.dot(weights, column)) }
   if counts.has(-1) {
-    expect decompose(characters, [0], [sum]) fails NotACharacter.negative
+    expect decompose(characters, [0], [sum]) fails NotACharacter { fault: :negative, .. }
   } else {
     expect decompose(characters, [0], [sum]).map(count => count.to_integer()) == weights
   }
@@ -94,10 +108,14 @@ test "a sum of rows is taken apart again, unless one is subtracted" (counts: [Co
 // The row 2,1 is -1, 0, 2, so it hides the middle value.
 test "only the whole product has to be a character" {
   characters = CharacterTable.of_degree(3)
-  expect decompose(characters, [0], [list_of([1, 8, 1])]) fails NotACharacter.fractional
+  expect decompose(characters, [0], [list_of([1, 8, 1])]) fails NotACharacter {
+    fault: :fractional,
+    ..,
+  }
+
   expect "{decompose(characters, [1], [list_of([1, 8, 1])])}" == "[0, 1, 0]"
 
   negated = list_of([-1, -1, -1])
-  expect decompose(characters, [1], [negated]) fails NotACharacter.negative
+  expect decompose(characters, [1], [negated]) fails NotACharacter { fault: :negative, .. }
   expect "{decompose(characters, [1], [negated, negated])}" == "[0, 1, 0]"
 }
