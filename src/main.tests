@@ -328,9 +328,16 @@ test "a lookup's partitions are of the same number" with scenarios {
   )
 }
 
+const too_few = "too few arguments for TARGET in ROW...: expected at least 3 (see --help)"
+const no_word = "the second argument has to be the word in: TARGET in ROW... (see --help)"
+
 test "a multiplicity's target is followed by in" with scenarios {
-  arguments = "multiplicity 3 {each("3", "on", "IN", "help")} 3"
-  expect_refusal(arguments, 2, "IN: has to be the word in (see --help)")
+  expect_refusal("multiplicity 3 {each("3", "on", "IN", "help")} 3", 2, no_word)
+  expect_refusal("multiplicity 2,1 2,1 2,1", 2, no_word)
+}
+
+test "too few arguments for a multiplicity are answered with its form" with scenarios {
+  expect_refusal("multiplicity {each("", "2,1", "2,1 in", "2,1 2,1")}", 2, too_few)
 }
 
 test "the help gives each lookup as it's typed" with scenarios {
