@@ -479,6 +479,26 @@ test "the rows' fault comes with the rule for --values, just when that's given" 
   }
 }
 
+table Operand | typed: Str {
+  word        | "in"
+  capitals    | "IN"
+  row         | "2,1"
+  other_row   | "2"
+  malformed   | "x"
+}
+
+test "multiplicity gives its form just when that's wrong, and never says IN" (
+  operands: List<Operand>,
+  has_dashes: Bool,
+) {
+  typed = operands.map(operand => operand.typed).join(" ")
+  answer = run_directly("multiplicity {if has_dashes { "--" } else { "" }} {typed}".words().list())
+  has_form = operands.size >= 3 and operands[1] == :word
+  expect answer.stderr.contains("TARGET in ROW...") == not has_form
+  expect not answer.stderr.contains("IN")
+  if answer.stderr != "" { expect answer.exit_code == 2 and answer.stdout == "" }
+}
+
 // The table of 4 and its class sizes, written out.
 const sizes_of_4 = [6, 8, 3, 6, 1]
 
