@@ -50,7 +50,7 @@ data Occurrence { target: Partition, word: Word, factors: Shapes }
   where factors.all(shape => shape.degree() == target.degree()),
     "needs partitions of the same number"
 
-type Word = Text where it == "in", "has to be the word in"
+type Word = Text where it == "in"
 
 Command is cli.Cli
 Product is cli.Cli { given as "--values V1,V2,...", factors as "ROW" }
@@ -206,8 +206,7 @@ fn main() -> u8 {
       return io.report(2, "chartab: {message} (see --help)")
     }
 
-    // cli needs an operand's name in capitals, but this one is a word to type as it stands.
-    for line in e.help { Console.print("{line}".replace("TARGET IN", "TARGET in")) }
+    for line in e.help { Console.print(mistakes.as_typed("{line}")) }
     return 0
   }
 
