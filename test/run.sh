@@ -38,4 +38,12 @@ if [ -w /dev/full ]; then
     "$PROGRAM" $command 4 > /dev/full 2> err || code=$?
     expect_equal "$command $code" "$command 1"
   done
+
+  # Nor is any form of help.
+  for arguments in --help -h help "help table" "product --help" "multiplicity 3 -h"; do
+    code=0
+    "$PROGRAM" $arguments > /dev/full 2> err || code=$?
+    expect_equal "$arguments $code $(cat err)" \
+      "$arguments 1 chartab: \"standard output\": the disk is full"
+  done
 fi
