@@ -200,6 +200,10 @@ fn main() -> u8 {
   // A command that fails always ends with exit code 1.
   claim if run failed _ { result == 1 }
 
+  // So does output that's lost. Console can't report that, so nothing is printed through it.
+  claim if io.with_stdout failed _ { result == 1 }
+  claim Console.print never called
+
   command = cli.read<Command>("chartab", prints_help: false) catch e {
     if e.reason is not :help {
       message = mistakes.explain(e, Env.args().map(argument => argument[..]))
