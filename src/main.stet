@@ -210,10 +210,14 @@ fn main() -> u8 {
       return io.report(2, "chartab: {message} (see --help)")
     }
 
-    for line in e.help { Console.print(mistakes.as_typed("{line}")) }
-    return 0
+    return answer(print => for line in e.help { print(mistakes.as_typed("{line}\n")) })
   }
 
-  io.with_stdout(print => run(command, print)) catch e { return io.report(1, "chartab: {e}") }
+  answer(print => run(command, print))
+}
+
+// Returns the exit code.
+fn answer<E: Shown>(write: fn(fn([u8]) fails io.Error) fails E | io.Error) -> u8 {
+  io.with_stdout(write) catch e { return io.report(1, "chartab: {e}") }
   0
 }
