@@ -15,7 +15,7 @@ pub type Fault = fractional | negative
 
 // The first row whose multiplicity can't be a character's. If no values were given, that's the
 // program's own fault.
-pub data NotACharacter { shape: Partition, fault: Fault, has_given: Bool }
+pub data NotACharacter { shape: Partition, fault: Fault, has_given: Bool = false }
 
 pub NotACharacter is Shown {
   fn text(self) -> LogLine {
@@ -58,6 +58,43 @@ spec fn value_at(grid: Grid, row: Int, column: Int) -> Int {
   if is_inside { grid.rows[row][column].value() } else { 0 }
 }
 
+// The whole product's value on each class.
+spec fn product_of(grid: Grid, factors: [Size], given: [ClassValues]) -> [Int] {
+  range_list(0, grid.rows.size).map(
+    column => product_at(grid, factors, column, factors.size) * given_at(given, column, given.size)
+  )
+}
+
+// What the first `count` classes add to a row's inner product with these values.
+spec fn total_at(grid: Grid, values: [Int], row: Int, count: Int) -> Int {
+  if not (0 < count <= min(values.size, grid.partitions.size)) { return 0 }
+  last = count - 1
+  size = theory.class_size(grid.partitions[last].parts)
+  total_at(grid, values, row, last) + size * values[last] * value_at(grid, row, last)
+}
+
+// What's wrong with the multiplicity `total` / `order`. One that's both counts as fractional.
+spec fn fault_of(total: Int, order: Int) -> Fault? {
+  if order == 0 or total % order != 0 { return :fractional }
+  if total < 0 { :negative } else { none }
+}
+
+spec fn fault_at(grid: Grid, values: [Int], row: Int) -> Fault? {
+  fault_of(total_at(grid, values, row, values.size), theory.factorial(grid.degree))
+}
+
+spec fn has_no_fault_before(grid: Grid, values: [Int], end: Int) -> Bool {
+  every row in 0..end { fault_at(grid, values, row) is none }
+}
+
+spec fn is_first_fault(grid: Grid, values: [Int], shape: Partition, fault: Fault) -> Bool {
+  any row in 0..grid.partitions.size {
+    grid.partitions[row] == shape
+      and fault_at(grid, values, row) == fault
+      and has_no_fault_before(grid, values, row)
+  }
+}
+
 // Whether the shapes are those of the rows at these positions.
 pub spec fn are_shapes_at(shapes: [Partition], grid: Grid, positions: [Size]) -> Bool {
   positions.size == shapes.size
@@ -97,9 +134,23 @@ pub fn decompose(
     }
   }
 
+  // A refusal names the first row that has a fault, and only blames values that were given.
+  spec exact = product_of(characters.grid, factors, given)
+  claim if fails NotACharacter(refusal) {
+    is_first_fault(characters.grid, exact, refusal.shape, refusal.fault)
+      and refusal.has_given == not given.is_empty()
+  }
+
+  // Every product that has a fault is refused in that way.
+  claim fails NotACharacter(_) or has_no_fault_before(characters.grid, exact, exact.size)
+
   grid = characters.grid
   product = multiply(grid, factors, given)
-  multiplicities = multiplicities_in(grid, product, not given.is_empty())
+  prove product.map(value => value.value()) == exact
+  multiplicities = multiplicities_in(grid, product) catch NotACharacter(refusal) {
+    fail NotACharacter { ..refusal, has_given: not given.is_empty() }
+  }
+
   spec sizes = grid.class_sizes()
   prove every shapes: [Partition] {
     if given.is_empty() and are_shapes_at(shapes, grid, factors) {
@@ -141,7 +192,7 @@ fn multiply(grid: Grid, factors: [Size], given: [ClassValues]) -> List<Integer> 
 }
 
 // A row's multiplicity is its inner product with the values, divided by the group's order.
-fn multiplicities_in(grid: Grid, values: [Integer], has_given: Bool) -> List<Nat> {
+fn multiplicities_in(grid: Grid, values: [Integer]) -> List<Nat> {
   claim if succeeds { result.size == grid.rows.size }
   claim if succeeds {
     every column, value in values { sum_at(grid, result, column, result.size) == value.value() }
@@ -154,18 +205,27 @@ fn multiplicities_in(grid: Grid, values: [Integer], has_given: Bool) -> List<Nat
     }
   }
 
+  spec exact = values.map(value => value.value())
+  claim if fails NotACharacter(refusal) {
+    is_first_fault(grid, exact, refusal.shape, refusal.fault)
+  }
+
+  claim fails NotACharacter(_) or has_no_fault_before(grid, exact, grid.rows.size)
+
   order = formulas.group_order(grid.degree)
   sizes = grid.class_sizes()
   weighted = arithmetic.pointwise(sizes, values)
   var multiplicities = List<Nat>()
   for at, row in grid.rows {
+    invariant has_no_fault_before(grid, exact, at)
+
     shape = grid.partitions[at]
     inner_product = arithmetic.dot(weighted, row)
     proof arithmetic.weigh_first(sizes, values, weighted, row, row.size)
-    quotient = arithmetic.exact_quotient(inner_product, order)
-      else fail NotACharacter { shape, fault: :fractional, has_given }
-    if quotient.negative { fail NotACharacter { shape, fault: :negative, has_given } }
-    multiplicities.push(quotient.magnitude)
+    proof is_total(grid, sizes, values, exact, at, row.size)
+    prove inner_product.value() == total_at(grid, exact, at, exact.size)
+    prove if fault_at(grid, exact, at) is some(fault) { is_first_fault(grid, exact, shape, fault) }
+    multiplicities.push(as_multiplicity(shape, inner_product, order))
   }
 
   for column, value in values {
@@ -173,6 +233,23 @@ fn multiplicities_in(grid: Grid, values: [Integer], has_given: Bool) -> List<Nat
   }
 
   multiplicities
+}
+
+fn as_multiplicity(shape: Partition, inner_product: Integer, order: Integer) -> Nat {
+  proved require order.value() > 0
+  spec fault = fault_of(inner_product.value(), order.value())
+  claim if succeeds {
+    fault is none and result.value() * order.value() == inner_product.value()
+  }
+
+  claim if fails NotACharacter(refusal) { refusal.shape == shape and fault == refusal.fault }
+
+  quotient = arithmetic.exact_quotient(inner_product, order)
+    else fail NotACharacter { shape, fault: :fractional }
+  prove quotient.magnitude.is_zero() == (quotient.value() == 0)
+  prove quotient.negative == (quotient.value() < 0)
+  if quotient.negative { fail NotACharacter { shape, fault: :negative } }
+  quotient.magnitude
 }
 
 fn add_up(grid: Grid, multiplicities: [Nat], column: Size) -> Integer {

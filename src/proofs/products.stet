@@ -62,6 +62,28 @@ proof fn is_true_product(
   if count > 0 { is_true_product(grid, factors, shapes, column, count - 1) }
 }
 
+// The inner product that the code works out is the one that a fault is judged by.
+proof fn is_total(
+  grid: Grid,
+  sizes: [Integer],
+  values: [Integer],
+  exact: [Int],
+  row: Int,
+  count: Int,
+) {
+  require sizes.size == grid.rows.size, values.size == sizes.size, exact.size == sizes.size
+  require 0 <= row < grid.rows.size, 0 <= count <= grid.rows.size
+  require every column, cycles in grid.partitions {
+    sizes[column].value() == theory.class_size(cycles.parts)
+      and values[column].value() == exact[column]
+  }
+
+  claim arithmetic.weighted_sum(sizes, values, grid.rows[row], count)
+    == total_at(grid, exact, row, count)
+
+  if count > 0 { is_total(grid, sizes, values, exact, row, count - 1) }
+}
+
 // Leaving out one of the rows and giving its own values instead changes neither the product nor its
 // decomposition, wherever the row and the list stand among the other factors.
 pub proof fn own_values_stand_for_the_row(
