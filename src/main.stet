@@ -180,6 +180,11 @@ fn show_product(asked: Product, print: fn([u8]) fails io.Error) {
     }
   }
 
+  // A refusal is about the same product.
+  claim before products.decompose(used, positions, given) {
+    given == asked.given and products.are_shapes_at(asked.factors, used.grid, positions)
+  }
+
   // Each multiplicity is the one that `multiplicity` would print.
   claim before reports.print_decomposition(shown, multiplicities, _) {
     if asked.given.is_empty() {
@@ -203,6 +208,11 @@ fn main() -> u8 {
   // So does output that's lost. Console can't report that, so nothing is printed through it.
   claim if io.with_stdout failed _ { result == 1 }
   claim Console.print never called
+
+  // A wrong command line prints nothing, and exits with 2.
+  claim cli.read returned _
+    or cli.read failed cli.Error { reason: :help, .. }
+    or (result == 2 and io.with_stdout never called)
 
   command = cli.read<Command>("chartab", prints_help: false) catch e {
     if e.reason is not :help {
