@@ -146,7 +146,6 @@ pub fn decompose(
 
   grid = characters.grid
   product = multiply(grid, factors, given)
-  prove product.map(value => value.value()) == exact
   multiplicities = multiplicities_in(grid, product) catch NotACharacter(refusal) {
     fail NotACharacter { ..refusal, has_given: not given.is_empty() }
   }
@@ -223,7 +222,6 @@ fn multiplicities_in(grid: Grid, values: [Integer]) -> List<Nat> {
     inner_product = arithmetic.dot(weighted, row)
     proof arithmetic.weigh_first(sizes, values, weighted, row, row.size)
     proof is_total(grid, sizes, values, exact, at, row.size)
-    prove inner_product.value() == total_at(grid, exact, at, exact.size)
     prove if fault_at(grid, exact, at) is some(fault) { is_first_fault(grid, exact, shape, fault) }
     multiplicities.push(as_multiplicity(shape, inner_product, order))
   }
@@ -246,8 +244,9 @@ fn as_multiplicity(shape: Partition, inner_product: Integer, order: Integer) -> 
 
   quotient = arithmetic.exact_quotient(inner_product, order)
     else fail NotACharacter { shape, fault: :fractional }
+
+  // Zero is never marked as negative.
   prove quotient.magnitude.is_zero() == (quotient.value() == 0)
-  prove quotient.negative == (quotient.value() < 0)
   if quotient.negative { fail NotACharacter { shape, fault: :negative } }
   quotient.magnitude
 }

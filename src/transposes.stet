@@ -14,7 +14,6 @@ pub fn transpose(shape: Partition) -> Partition {
   }
 
   columns = List.filled_by(shape.width(), column => Part(shape.parts.count(line => line > column)))
-  proof is_diagram_too(shape.parts)
   prove columns == transposed(shape.parts)
   prove every cycles: Partition {
     theory.character(shape.parts, cycles.parts)

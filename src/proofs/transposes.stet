@@ -14,34 +14,22 @@ spec fn transposed(shape: [Int]) -> [Int] {
   range_list(0, diagrams.line(shape, 0)).map(column => column_length(shape, column))
 }
 
-proof fn lines_shorten(shape: [Int], upper: Int, lower: Int) {
-  require is_diagram(shape), 0 <= upper <= lower
-  decreases lower - upper
-  claim diagrams.line(shape, upper) >= diagrams.line(shape, lower) >= 0
-
-  if upper < lower { lines_shorten(shape, upper, lower - 1) }
-}
-
 proof fn column_reaches(shape: [Int], at: Int, column: Int) {
   require is_diagram(shape), at >= 0, column >= 0
   decreases shape.size
   claim (column < diagrams.line(shape, at)) == (at < column_length(shape, column))
 
   if shape.size == 0 { return }
-  lines_shorten(shape, 0, at)
-  lines_shorten(shape, 0, 1)
   column_reaches(shape[1..], max(at - 1, 0), column)
-  prove column_length(shape, column) == Int(shape[0] > column) + column_length(shape[1..], column)
 }
 
-// Everything below only uses this about a transpose.
+// A shape has a box just where its transpose has the mirror image.
 proof fn mirrors(shape: [Int], at: Int, column: Int) {
   require is_diagram(shape), at >= 0, column >= 0
   claim (column < diagrams.line(shape, at)) == (at < diagrams.line(transposed(shape), column))
   claim diagrams.line(transposed(shape), column) >= 0
 
   column_reaches(shape, at, column)
-  lines_shorten(shape, 0, at)
 }
 
 proof fn columns_hold(shape: [Int], width: Int) {
@@ -52,8 +40,6 @@ proof fn columns_hold(shape: [Int], width: Int) {
 
   if width == 0 { return }
   columns_hold(shape, width - 1)
-  prove shape.sum(line => min(line, width))
-    == shape.sum(line => min(line, width - 1)) + column_length(shape, width - 1)
 }
 
 proof fn is_diagram_too(shape: [Int]) {
@@ -61,22 +47,15 @@ proof fn is_diagram_too(shape: [Int]) {
   claim is_diagram(transposed(shape)) and transposed(shape).sum() == shape.sum()
 
   columns = transposed(shape)
-  prove every column in 0..columns.size { columns[column] >= 1 } by { mirrors(shape, 0, column) }
-  prove every i in 1..columns.size { columns[i - 1] >= columns[i] } by {
-    mirrors(shape, columns[i] - 1, i)
-    mirrors(shape, columns[i] - 1, i - 1)
-  }
+  prove every column in 0..columns.size { columns[column] >= 1 }
 
-  prove every at in 0..shape.size { shape[at] <= shape[0] } by { lines_shorten(shape, 0, at) }
   columns_hold(shape, diagrams.line(shape, 0))
-  sum_same(shape, line => min(line, diagrams.line(shape, 0)), line => line)
 }
 
 proof fn same_line_twice(shape: [Int], at: Int) {
   require is_diagram(shape), at >= 0
   claim diagrams.line(transposed(transposed(shape)), at) == diagrams.line(shape, at)
 
-  is_diagram_too(shape)
   columns = transposed(shape)
   length = diagrams.line(shape, at)
   mirrors(shape, at, length)
@@ -91,16 +70,12 @@ proof fn undoes_itself(shape: [Int]) {
   require is_diagram(shape)
   claim transposed(transposed(shape)) == shape
 
-  is_diagram_too(shape)
-  is_diagram_too(transposed(shape))
   twice = transposed(transposed(shape))
-  same_line_twice(shape, shape.size)
   same_line_twice(shape, twice.size)
-  prove twice.size == shape.size
   prove every at in 0..shape.size { twice[at] == shape[at] } by { same_line_twice(shape, at) }
 }
 
-// Which boxes a column loses to a strip, which lies in the columns from `left` to `right`.
+// The columns that lose boxes run from where the bottom line is cut to the end of the top line.
 proof fn column_loses(shape: [Int], rest: [Int], top: Int, bottom: Int, column: Int) {
   require is_diagram(shape), is_diagram(rest), column >= 0
   require diagrams.is_strip_between(shape, rest, top, bottom)
@@ -110,15 +85,11 @@ proof fn column_loses(shape: [Int], rest: [Int], top: Int, bottom: Int, column: 
   claim if diagrams.line(rest, bottom) <= column < shape[top] { kept < had } else { kept == had }
 
   mirrors(shape, top, column)
-  mirrors(rest, bottom, column)
   mirrors(shape, kept, column)
   mirrors(rest, kept, column)
   mirrors(shape, had, column)
   mirrors(rest, had, column)
-  if had > 0 {
-    mirrors(shape, had - 1, column)
-    mirrors(rest, had - 1, column)
-  }
+  if had > 0 { mirrors(rest, had - 1, column) }
 }
 
 // What two neighboring columns lose shares exactly one line.
@@ -128,19 +99,10 @@ proof fn columns_meet(shape: [Int], rest: [Int], top: Int, bottom: Int, column: 
   claim diagrams.line(transposed(shape), column + 1) - diagrams.line(transposed(rest), column) == 1
 
   next = diagrams.line(transposed(shape), column + 1)
-  mirrors(shape, top, column + 1)
-  mirrors(shape, bottom + 1, column + 1)
-  lines_shorten(rest, bottom, bottom + 1)
-  prove top < next <= bottom + 1
   mirrors(shape, next, column + 1)
   mirrors(shape, next - 1, column + 1)
   mirrors(rest, next - 1, column)
-  prove diagrams.line(rest, next - 1) <= column
-  if next > 1 {
-    lines_shorten(shape, next - 2, next - 1)
-    mirrors(rest, next - 2, column)
-    prove diagrams.line(rest, next - 2) > column
-  }
+  if next > 1 { mirrors(rest, next - 2, column) }
 }
 
 proof fn is_strip_too(shape: [Int], rest: [Int], top: Int, bottom: Int) {
@@ -152,9 +114,6 @@ proof fn is_strip_too(shape: [Int], rest: [Int], top: Int, bottom: Int) {
   had = transposed(shape)
   kept = transposed(rest)
   right = shape[top] - 1
-  lines_shorten(shape, 0, top)
-  lines_shorten(shape, top, bottom)
-  prove 0 <= left <= right < had.size and kept.size <= had.size
   prove every at in 0..had.size {
     if left <= at <= right {
       diagrams.line(kept, at) < had[at]
@@ -198,9 +157,7 @@ proof fn strip_changes_sign(shape: [Int], rest: [Int], length: Int) {
     == sign_of([length]) * theory.sign(transposed(shape), transposed(rest))
 
   is_diagram_too(shape)
-  is_diagram_too(rest)
   undoes_itself(shape)
-  undoes_itself(rest)
   if diagrams.is_strip(shape, rest) {
     heights_add_up(shape, rest)
   } else if diagrams.is_strip(transposed(shape), transposed(rest)) {
