@@ -19,6 +19,7 @@ None.
 11. Giving a row's own values prints the same as naming that row.
 12. When a product is refused for my values, the row that's named is the first whose multiplicity is
     fractional or negative.
+13. A wrong command line prints nothing on standard output, and exits with 2.
 
 ## Other rules
 - The old module's "short integers" have 16 bits, from -32,768 to 32,767.
@@ -30,7 +31,6 @@ None.
   it's refused sooner. `row`, `column` and `multiplicity` are refused if even one row or column
   clearly can't fit. A size that might fit is started with no warning, so the last few that are
   accepted may still run out of memory.
-- `value` is never refused for its size, though a large row that isn't thin may run out of memory.
 - The memory that counts is the machine's or its container's, unless STET_MEMORY gives another
   amount, as in `STET_MEMORY=32G`.
 - `partitions` prints as it goes. If the C listing turns out to be wrong, it stops with exit code 1,
@@ -49,12 +49,14 @@ None.
   no spaces. If a list is malformed as well, that's only reported once the rows are right.
 - `row` and `column` print a line for every partition, even where the value is 0. `multiplicity`
   prints 0 for a row that `product` leaves out.
-- A lookup is checked exactly before anything is printed. If a check fails, it prints nothing, says
-  which one, and exits with 1.
+- If `multiplicity` has too few arguments, or its second isn't `in`, the message gives its form,
+  even if a partition is malformed too. An unknown option is reported before either.
+- A row, a column or a multiplicity is checked exactly before anything is printed. If a check fails,
+  it prints nothing, says which one, and exits with 1.
   - A row, whether it's printed or used for a multiplicity, has the hook length formula's dimension,
     and its squared values times the class sizes add up to N!.
   - A column's squared values add up to N! divided by the class's size. Its values times the
     dimensions add up to 0, or to N! for the identity class.
-  - The dimensions that `column` prints are the hook length formula's, and so is any value that
-    `value` or `column` gives for the identity class.
+  - The dimensions that `column` prints are the hook length formula's, and so are its values for
+    the identity class.
   - A multiplicity is a nonnegative whole number, with nothing rounded.
