@@ -6,37 +6,33 @@ None.
 ## Rules that must always hold
 1. Every value that I'm shown as exact is the true one, however large it is.
 2. Each row's dimension is the one that the hook length formula gives.
-3. I'm never shown a table whose rows fail the exact orthogonality check.
+3. I'm never shown a table, a row, a column or a multiplicity that fails its checks. For a table,
+   those include the exact orthogonality of its rows.
 4. Every multiplicity in a decomposed product is a nonnegative whole number, and the rows taken that
    many times add up to the product.
 5. A listing has every partition of the number, once each.
 6. An overflow report names every entry that the old module gets wrong, and no other.
-7. Every value that I look up is exactly the one that the whole table has in that row and class, even
-   where that table is too large to make.
-8. I'm never shown a row, a column or a multiplicity that fails its checks.
-9. A multiplicity that I look up is the one in the whole decomposition of that product.
-10. Each value that I give is used exactly, on the class at its place in the listing.
-11. Giving a row's own values prints the same as naming that row.
-12. When a product is refused for my values, the row that's named is the first whose multiplicity is
-    fractional or negative.
-13. A wrong command line prints nothing on standard output, and exits with 2.
+7. Every value or multiplicity that I look up is exactly the one in the whole table or the whole
+   decomposition, even where that's too large to make.
+8. Each value that I give is used exactly, on the class at its place in the listing, so giving a
+   row's own values prints the same as naming that row.
+9. When a product is refused for my values, the row that's named is the first whose multiplicity is
+   fractional or negative.
+10. A wrong command line prints nothing on standard output, and exits with 2.
 
 ## Other rules
 - The old module's "short integers" have 16 bits, from -32,768 to 32,767.
-- `product` and `overflows` need a whole checked table. So even a product of two simple rows takes
-  as long as their table, and is refused when that is.
 - N may be from 0 to 32,767, which is what the old listing's shorts hold. The one partition of 0 is
   written `0`.
-- A command is refused at once if its tables clearly can't fit in memory. `overflows` holds two, so
-  it's refused sooner. `row`, `column` and `multiplicity` are refused if even one row or column
-  clearly can't fit. A size that might fit is started with no warning, so the last few that are
-  accepted may still run out of memory.
+- A command is refused at once if its tables clearly can't fit in memory, even for a product of two
+  simple rows. `overflows` holds two, so it's refused sooner. `row`, `column` and `multiplicity` are
+  refused if even one row or column clearly can't fit. A size that might fit is started with no
+  warning, so the last few that are accepted may still run out of memory.
 - The memory that counts is the machine's or its container's, unless STET_MEMORY gives another
   amount, as in `STET_MEMORY=32G`.
 - `partitions` prints as it goes. If the C listing turns out to be wrong, it stops with exit code 1,
   after the lines that it has printed.
-- Faults in the old table are findings, so `check` and `overflows` still exit with 0. `check` exits
-  with 1 if the exact table fails.
+- Faults in the old table are findings, so `check` and `overflows` still exit with 0.
 - `check` counts each pair of rows once, and includes each row with itself.
 - An overflow is an entry whose final value is wrong. A sum that wraps and then wraps back isn't one.
   A wrong entry that wrapping doesn't account for is listed as `unexplained`.
@@ -47,16 +43,7 @@ None.
 - A list of the wrong length exits with 2 even if its table would be refused for its size.
 - With `--values`, a fault in the rows is reported with a reminder that `--values` takes commas and
   no spaces. If a list is malformed as well, that's only reported once the rows are right.
-- `row` and `column` print a line for every partition, even where the value is 0. `multiplicity`
-  prints 0 for a row that `product` leaves out.
+- `multiplicity` prints 0 for a row that `product` leaves out.
 - If `multiplicity` has too few arguments, or its second isn't `in`, the message gives its form,
   even if a partition is malformed too. An unknown option is reported before either.
-- A row, a column or a multiplicity is checked exactly before anything is printed. If a check fails,
-  it prints nothing, says which one, and exits with 1.
-  - A row, whether it's printed or used for a multiplicity, has the hook length formula's dimension,
-    and its squared values times the class sizes add up to N!.
-  - A column's squared values add up to N! divided by the class's size. Its values times the
-    dimensions add up to 0, or to N! for the identity class.
-  - The dimensions that `column` prints are the hook length formula's, and so are its values for
-    the identity class.
-  - A multiplicity is a nonnegative whole number, with nothing rounded.
+- A lookup that fails a check prints nothing, says which check it was, and exits with 1.
