@@ -65,6 +65,15 @@ test "a multiplicity's target is followed by in" with scenarios {
   expect_refusal("multiplicity 2,1 2,1 2,1", 2, no_word)
 }
 
+test "a wrong in is reported before a malformed target" with scenarios {
+  arguments = each("1,2 of 2,1", "-- 1,2 of 2,1", "1,2 -- of 2,1", "-- 1,2 -- in 2,1")
+  expect_refusal("multiplicity {arguments}", 2, no_word)
+}
+
+test "an unknown option is reported before a multiplicity's form" with scenarios {
+  expect_refusal("multiplicity 2,1 --in 2,1", 2, "unknown option --in (see --help)")
+}
+
 test "too few arguments for a multiplicity are answered with its form" with scenarios {
   expect_refusal("multiplicity {each("", "2,1", "2,1 in", "2,1 2,1")}", 2, too_few)
 }

@@ -5,6 +5,23 @@ import ../main { expect_output, expect_refusal, run_directly }
 
 test "partitions are listed" with scenarios {
   expect_output("partitions 4", ["4", "3,1", "2^2", "2,1^2", "1^4"])
+  expect_output("partitions 7", [
+    "7",
+    "6,1",
+    "5,2",
+    "5,1^2",
+    "4,3",
+    "4,2,1",
+    "4,1^3",
+    "3^2,1",
+    "3,2^2",
+    "3,2,1^2",
+    "3,1^4",
+    "2^3,1",
+    "2^2,1^3",
+    "2,1^5",
+    "1^7",
+  ])
 }
 
 test "0 has the empty partition" with scenarios { expect_output("partitions 0", ["0"]) }

@@ -11,6 +11,19 @@ test "a product is written as a sum of rows" with scenarios {
   ])
 }
 
+test "a row may occur in a product many times" with scenarios {
+  expect_output("product 3,2 3,1,1 2^2,1", [
+    "row    multiplicity  dimension",
+    "5                 1          1",
+    "4,1               5          4",
+    "3,2               6          5",
+    "3,1^2             8          6",
+    "2^2,1             6          5",
+    "2,1^3             5          4",
+    "1^5               1          1",
+  ])
+}
+
 test "values alone are decomposed by naming the row N" with scenarios {
   expect_output("product 4 --values 0,0,2,2,6", [
     "row  multiplicity  dimension",
@@ -71,6 +84,13 @@ test "each list of values is one more factor" with scenarios {
     "2^2               6          2",
     "2,1^2            10          3",
     "1^4               4          1",
+  ])
+}
+
+test "values may have leading zeros, and a list needn't be a character by itself" with scenarios {
+  expect_output("product 3 --values 01,-0,-002 --values -1,5,-1", [
+    "row  multiplicity  dimension",
+    "2,1             1          2",
   ])
 }
 
@@ -182,6 +202,10 @@ const malformed_row = "ROW {Partition.misfit} (see --help)"
 test "a list typed with spaces isn't blamed on the rows alone" with scenarios {
   (list, fault) = each(("0 0 2 2 6", different_numbers), ("0,0,2 2,6", malformed_row))
   expect_refusal("product 4 --values {list}", 2, "{values_rule} {fault}")
+}
+
+test "after two dashes, --values is only a malformed row" with scenarios {
+  expect_refusal("product 3 -- {each("--values 1,1,1", "--values=1,1,1")}", 2, malformed_row)
 }
 
 table Argument | typed: Str {
