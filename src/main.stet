@@ -4,58 +4,18 @@ import error
 import io
 import ./capacity
 import ./character_table { CharacterTable }
-import ./class_values { ClassValues }
+import ./command_line { Command, Product }
 import ./formulas
 import ./identities { Audit }
 import ./listing
 import ./lookups { Column, Row }
-import ./mistakes
 import ./murnaghan_nakayama
 import ./old_table
 import ./overflows
-import ./partition { Degree, Partition }
+import ./partition { Degree }
 import ./products
 import ./reports
 import ./theory
-
-// Exact character tables of the symmetric groups.
-type Command =
-  | partitions(n: Degree)     // list the partitions of N
-  | table(n: Degree)          // print the character table for N objects
-  | check(n: Degree)          // check the old and the exact table against the identities
-  | overflows(n: Degree)      // list the entries that the old module gets wrong
-  | product(Product)          // multiply rows and any --values V1,V2,... into a sum of rows
-  | value(Entry)              // print one entry of the table
-  | row(row: Partition)       // print one row's value on every class
-  | column(class: Partition)  // print every row's value on one class
-  | multiplicity(Occurrence)  // print how often one row occurs in a product of rows
-
-type Shapes = List<Partition> where it.size > 0
-
-type Factors = Shapes
-  where it.all(shape => shape.degree() == it[0].degree()), "needs partitions of the same number"
-
-// The rows are read first, so that their fault is reported even if a list is malformed too.
-data Product {
-  factors: Factors,
-  given: List<ClassValues>,  // multiply by an integer per class, in the order of partitions N
-}
-  where given.all(list => listing.has_count(factors[0].degree(), list.values.size)),
-    "--values needs one value for each class"
-
-data Entry { shape: Partition, cycles: Partition }
-  where shape.degree() == cycles.degree(), "needs partitions of the same number"
-
-data Occurrence { target: Partition, word: Word, factors: Shapes }
-  where factors.all(shape => shape.degree() == target.degree()),
-    "needs partitions of the same number"
-
-type Word = Text where it == "in"
-
-Command is cli.Cli
-Product is cli.Cli { given as "--values V1,V2,...", factors as "ROW" }
-Occurrence is cli.Cli { target as "TARGET", word as "IN", factors as "ROW" }
-Entry is cli.Cli { shape as "ROW", cycles as "CLASS" }
 
 fn run(command: Command, print: fn([u8]) fails io.Error) {
   // It only answers the question that was asked.
@@ -214,16 +174,11 @@ fn main() -> u8 {
     or cli.read failed cli.Error { reason: :help, .. }
     or (result == 2 and io.with_stdout never called)
 
-  command = cli.read<Command>("chartab", prints_help: false) catch e {
-    if e.reason is not :help {
-      message = mistakes.explain(e, Env.args().map(argument => argument[..]))
-      return io.report(2, "chartab: {message} (see --help)")
-    }
-
-    return answer(print => for line in e.help { print(mistakes.as_typed("{line}\n")) })
+  match command_line.read() {
+    :command(command) => answer(print => run(command, print))
+    :help(text) => answer(print => print(text))
+    :mistake(message) => io.report(2, "chartab: {message} (see --help)")
   }
-
-  answer(print => run(command, print))
 }
 
 // Returns the exit code.
