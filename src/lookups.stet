@@ -10,21 +10,29 @@ import ./enumeration
 import ./formulas
 import ./identities
 import ./listing
+import ./multiplicities { Fault }
 import ./murnaghan_nakayama
 import ./partition { Partition }
 import ./theory
 
-pub table FailedCheck  | message: LogLine {
-  wrong_dimension      | "a dimension differs from the hook length formula's"
-  wrong_row_squares    | "a row's squares times the class sizes don't add up to N!"
-  wrong_column_squares | "the column's squares don't add up to N! divided by its class's size"
-  wrong_column_sum     | "the column's values times the dimensions have the wrong sum"
-  fractional           | "the multiplicity isn't a whole number"
-  negative             | "the multiplicity is negative"
+pub type FailedCheck =
+  | wrong_dimension
+  | wrong_row_squares
+  | wrong_column_squares
+  | wrong_column_sum
+  | wrong_multiplicity(Fault)
+
+table describe(check: FailedCheck) -> LogLine {
+  :wrong_dimension                 => "a dimension differs from the hook length formula's"
+  :wrong_row_squares               => "a row's squares times the class sizes don't add up to N!"
+  :wrong_column_squares            => "the column's squares don't add up to N! divided by its class's size"
+  :wrong_column_sum                => "the column's values times the dimensions have the wrong sum"
+  :wrong_multiplicity(:fractional) => "the multiplicity isn't a whole number"
+  :wrong_multiplicity(:negative)   => "the multiplicity is negative"
 }
 
 pub FailedCheck is Shown {
-  fn text(self) -> LogLine { "the answer is withheld, because {@message}" }
+  fn text(self) -> LogLine { "the answer is withheld, because {describe(self)}" }
 }
 
 pub fn value(shape: Partition, cycles: Partition) -> Integer {
@@ -180,8 +188,12 @@ pub fn multiplicity(target: Partition, factors: [Partition]) -> Nat {
   }
 
   weighted = arithmetic.pointwise(first.sizes, product)
-  count =
-    as_multiplicity(arithmetic.dot(weighted, first.values), formulas.group_order(target.degree()))
+  inner_product = arithmetic.dot(weighted, first.values)
+  order = formulas.group_order(target.degree())
+  count = multiplicities.from_inner_product(inner_product, order) catch fault {
+    fail FailedCheck.wrong_multiplicity(fault)
+  }
+
   proof arithmetic.weigh_first(first.sizes, product, weighted, first.values, product.size)
   proof theory.inner_product_gives_multiplicity(
     count.value(),
@@ -192,12 +204,4 @@ pub fn multiplicity(target: Partition, factors: [Partition]) -> Nat {
     first.values,
   )
   count
-}
-
-fn as_multiplicity(inner_product: Integer, order: Integer) -> Nat {
-  claim if succeeds { result.value() * order.value() == inner_product.value() }
-
-  quotient = arithmetic.exact_quotient(inner_product, order) else fail FailedCheck.fractional
-  if quotient.negative { fail FailedCheck.negative }
-  quotient.magnitude
 }

@@ -73,8 +73,10 @@ test "so is each in a product of any length" (rows: List<RowOfFive>) {
   expect_same_as_product(CharacterTable.of_degree(5), rows.map(row => Size(row)))
 }
 
-test "a multiplicity that's fractional or negative is withheld" {
-  order = Integer.from_int(6)
-  expect as_multiplicity(Integer.from_int(each(1, 5, 7, -1)), order) fails :fractional
-  expect as_multiplicity(Integer.from_int(-6), order) fails :negative
+// Only a fault of the program could lead here.
+test "a multiplicity that's withheld says what's wrong with it" {
+  expect "{FailedCheck.wrong_multiplicity(:fractional)}"
+    == "the answer is withheld, because the multiplicity isn't a whole number"
+  expect "{FailedCheck.wrong_multiplicity(:negative)}"
+    == "the answer is withheld, because the multiplicity is negative"
 }

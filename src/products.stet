@@ -8,10 +8,9 @@ import ./character_table { CharacterTable }
 import ./class_values { ClassValues }
 import ./formulas
 import ./grid { Grid }
+import ./multiplicities { Fault }
 import ./partition { Partition }
 import ./theory
-
-pub type Fault = fractional | negative
 
 // The first row whose multiplicity can't be a character's. If no values were given, that's the
 // program's own fault.
@@ -46,11 +45,12 @@ spec fn given_at(given: [ClassValues], column: Int, count: Int) -> Int {
   given_at(given, column, count - 1) * given[count - 1].values[column].value()
 }
 
-// The sum of the first `count` rows' values on one class, each taken as often as its multiplicity.
-spec fn sum_at(grid: Grid, multiplicities: [Nat], column: Int, count: Int) -> Int {
-  if not (0 < count <= multiplicities.size) { return 0 }
-  term = multiplicities[count - 1].value() * value_at(grid, count - 1, column)
-  sum_at(grid, multiplicities, column, count - 1) + term
+// The sum of the values on one class of the rows before `end`, each taken as often as `counts`
+// says.
+spec fn sum_at(grid: Grid, counts: [Nat], column: Int, end: Int) -> Int {
+  if not (0 < end <= counts.size) { return 0 }
+  term = counts[end - 1].value() * value_at(grid, end - 1, column)
+  sum_at(grid, counts, column, end - 1) + term
 }
 
 spec fn value_at(grid: Grid, row: Int, column: Int) -> Int {
@@ -73,14 +73,8 @@ spec fn total_at(grid: Grid, values: [Int], row: Int, count: Int) -> Int {
   total_at(grid, values, row, last) + size * values[last] * value_at(grid, row, last)
 }
 
-// What's wrong with the multiplicity `total` / `order`. One that's both counts as fractional.
-spec fn fault_of(total: Int, order: Int) -> Fault? {
-  if order == 0 or total % order != 0 { return :fractional }
-  if total < 0 { :negative } else { none }
-}
-
 spec fn fault_at(grid: Grid, values: [Int], row: Int) -> Fault? {
-  fault_of(total_at(grid, values, row, values.size), theory.factorial(grid.degree))
+  multiplicities.fault_of(total_at(grid, values, row, values.size), theory.factorial(grid.degree))
 }
 
 spec fn has_no_fault_before(grid: Grid, values: [Int], end: Int) -> Bool {
@@ -146,20 +140,20 @@ pub fn decompose(
 
   grid = characters.grid
   product = multiply(grid, factors, given)
-  multiplicities = multiplicities_in(grid, product) catch NotACharacter(refusal) {
+  counts = multiplicities_in(grid, product) catch NotACharacter(refusal) {
     fail NotACharacter { ..refusal, has_given: not given.is_empty() }
   }
 
   spec sizes = grid.class_sizes()
   prove every shapes: [Partition] {
     if given.is_empty() and are_shapes_at(shapes, grid, factors) {
-      are_multiplicities(multiplicities, grid, shapes)
+      are_multiplicities(counts, grid, shapes)
     }
   } by {
-    are_true_multiplicities(multiplicities, grid, sizes, product, factors, shapes)
+    are_true_multiplicities(counts, grid, sizes, product, factors, shapes)
   }
 
-  multiplicities
+  counts
 }
 
 fn multiply(grid: Grid, factors: [Size], given: [ClassValues]) -> List<Integer> {
@@ -214,7 +208,7 @@ fn multiplicities_in(grid: Grid, values: [Integer]) -> List<Nat> {
   order = formulas.group_order(grid.degree)
   sizes = grid.class_sizes()
   weighted = arithmetic.pointwise(sizes, values)
-  var multiplicities = List<Nat>()
+  var counts = List<Nat>()
   for at, row in grid.rows {
     invariant has_no_fault_before(grid, exact, at)
 
@@ -223,39 +217,25 @@ fn multiplicities_in(grid: Grid, values: [Integer]) -> List<Nat> {
     proof arithmetic.weigh_first(sizes, values, weighted, row, row.size)
     proof is_total(grid, sizes, values, exact, at, row.size)
     prove if fault_at(grid, exact, at) is some(fault) { is_first_fault(grid, exact, shape, fault) }
-    multiplicities.push(as_multiplicity(shape, inner_product, order))
+    count = multiplicities.from_inner_product(inner_product, order) catch fault {
+      fail NotACharacter { shape, fault }
+    }
+
+    counts.push(count)
   }
 
   for column, value in values {
-    if add_up(grid, multiplicities, column) != value { fail WrongSum {} }
+    if add_up(grid, counts, column) != value { fail WrongSum {} }
   }
 
-  multiplicities
+  counts
 }
 
-fn as_multiplicity(shape: Partition, inner_product: Integer, order: Integer) -> Nat {
-  proved require order.value() > 0
-  spec fault = fault_of(inner_product.value(), order.value())
-  claim if succeeds {
-    fault is none and result.value() * order.value() == inner_product.value()
-  }
-
-  claim if fails NotACharacter(refusal) { refusal.shape == shape and fault == refusal.fault }
-
-  quotient = arithmetic.exact_quotient(inner_product, order)
-    else fail NotACharacter { shape, fault: :fractional }
-
-  // Zero is never marked as negative.
-  prove quotient.magnitude.is_zero() == (quotient.value() == 0)
-  if quotient.negative { fail NotACharacter { shape, fault: :negative } }
-  quotient.magnitude
-}
-
-fn add_up(grid: Grid, multiplicities: [Nat], column: Size) -> Integer {
-  claim result.value() == sum_at(grid, multiplicities, column, multiplicities.size)
+fn add_up(grid: Grid, counts: [Nat], column: Size) -> Integer {
+  claim result.value() == sum_at(grid, counts, column, counts.size)
 
   var sum = Integer.from_int(0)
-  for row, multiplicity in multiplicities {
+  for row, multiplicity in counts {
     sum = sum.add(multiplicity.to_integer().mul(grid.rows[row][column]))
   }
 
