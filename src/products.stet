@@ -14,7 +14,7 @@ import ./theory
 
 // The first row whose multiplicity can't be a character's. If no values were given, that's the
 // program's own fault.
-pub data NotACharacter { shape: Partition, fault: Fault, has_given: Bool = false }
+pub data NotACharacter { shape: Partition, fault: Fault, has_given: Bool }
 
 pub NotACharacter is Shown {
   fn text(self) -> LogLine {
@@ -73,6 +73,12 @@ spec fn total_at(grid: Grid, values: [Int], row: Int, count: Int) -> Int {
   total_at(grid, values, row, last) + size * values[last] * value_at(grid, row, last)
 }
 
+spec fn are_quotients(counts: [Nat], grid: Grid, values: [Int]) -> Bool {
+  every row, count in counts {
+    count.value() * theory.factorial(grid.degree) == total_at(grid, values, row, values.size)
+  }
+}
+
 spec fn fault_at(grid: Grid, values: [Int], row: Int) -> Fault? {
   multiplicities.fault_of(total_at(grid, values, row, values.size), theory.factorial(grid.degree))
 }
@@ -128,8 +134,11 @@ pub fn decompose(
     }
   }
 
-  // A refusal names the first row that has a fault, and only blames values that were given.
+  // Each is the row's inner product with the whole product, divided by N!.
   spec exact = product_of(characters.grid, factors, given)
+  claim if succeeds { are_quotients(result, characters.grid, exact) }
+
+  // A refusal names the first row that has a fault, and only blames values that were given.
   claim if fails NotACharacter(refusal) {
     is_first_fault(characters.grid, exact, refusal.shape, refusal.fault)
       and refusal.has_given == not given.is_empty()
@@ -140,9 +149,7 @@ pub fn decompose(
 
   grid = characters.grid
   product = multiply(grid, factors, given)
-  counts = multiplicities_in(grid, product) catch NotACharacter(refusal) {
-    fail NotACharacter { ..refusal, has_given: not given.is_empty() }
-  }
+  counts = multiplicities_in(grid, product, has_given: not given.is_empty())
 
   spec sizes = grid.class_sizes()
   prove every shapes: [Partition] {
@@ -184,8 +191,8 @@ fn multiply(grid: Grid, factors: [Size], given: [ClassValues]) -> List<Integer> 
   product
 }
 
-// A row's multiplicity is its inner product with the values, divided by the group's order.
-fn multiplicities_in(grid: Grid, values: [Integer]) -> List<Nat> {
+// Each row's multiplicity in the product that has these values. `has_given` is for the refusal.
+fn multiplicities_in(grid: Grid, values: [Integer], has_given: Bool) -> List<Nat> {
   claim if succeeds { result.size == grid.rows.size }
   claim if succeeds {
     every column, value in values { sum_at(grid, result, column, result.size) == value.value() }
@@ -199,8 +206,9 @@ fn multiplicities_in(grid: Grid, values: [Integer]) -> List<Nat> {
   }
 
   spec exact = values.map(value => value.value())
+  claim if succeeds { are_quotients(result, grid, exact) }
   claim if fails NotACharacter(refusal) {
-    is_first_fault(grid, exact, refusal.shape, refusal.fault)
+    is_first_fault(grid, exact, refusal.shape, refusal.fault) and refusal.has_given == has_given
   }
 
   claim fails NotACharacter(_) or has_no_fault_before(grid, exact, grid.rows.size)
@@ -211,6 +219,7 @@ fn multiplicities_in(grid: Grid, values: [Integer]) -> List<Nat> {
   var counts = List<Nat>()
   for at, row in grid.rows {
     invariant has_no_fault_before(grid, exact, at)
+    invariant are_quotients(counts, grid, exact)
 
     shape = grid.partitions[at]
     inner_product = arithmetic.dot(weighted, row)
@@ -218,7 +227,7 @@ fn multiplicities_in(grid: Grid, values: [Integer]) -> List<Nat> {
     proof is_total(grid, sizes, values, exact, at, row.size)
     prove if fault_at(grid, exact, at) is some(fault) { is_first_fault(grid, exact, shape, fault) }
     count = multiplicities.from_inner_product(inner_product, order) catch fault {
-      fail NotACharacter { shape, fault }
+      fail NotACharacter { shape, fault, has_given }
     }
 
     counts.push(count)

@@ -54,9 +54,15 @@ fn integers(values: [Int]) -> List<Integer> { values.map(value => Integer.from_i
 
 test "values that aren't a character are refused" {
   grid = murnaghan_nakayama.calculate(3)
-  expect multiplicities_in(grid, integers([0, 0, 1])) fails NotACharacter { fault: :fractional, .. }
+  expect multiplicities_in(grid, integers([0, 0, 1]), has_given: true) fails NotACharacter {
+    fault: :fractional,
+    ..,
+  }
 
-  expect multiplicities_in(grid, integers([0, 2, 0])) fails NotACharacter { fault: :negative, .. }
+  expect multiplicities_in(grid, integers([0, 2, 0]), has_given: true) fails NotACharacter {
+    fault: :negative,
+    ..,
+  }
 }
 
 // Only a fault of the program could lead here.
@@ -69,7 +75,7 @@ test "values that weren't given aren't blamed" {
 test "whole multiplicities from a wrong table are refused, if they don't add up" {
   grid = murnaghan_nakayama.calculate(2)
   repeated = Grid { ..grid, rows: [integers([1, 1]), integers([1, 1])] }
-  expect multiplicities_in(repeated, integers([1, 1])) fails WrongSum {}
+  expect multiplicities_in(repeated, integers([1, 1]), has_given: true) fails WrongSum {}
 }
 
 fn list_of(values: [Int]) -> ClassValues { ClassValues { values: integers(values) } }

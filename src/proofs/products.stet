@@ -125,6 +125,15 @@ pub proof fn own_values_stand_for_the_row(
   } by {
     a.equals_by_value(b)
   }
+
+  // The two products are the same, and only one number times N! gives each inner product.
+  prove product_of(grid, fewer_factors, more_given) == product_of(grid, factors, given)
+  order = theory.factorial(grid.degree)
+  prove every a: Nat, b: Nat {
+    if a.value() * order == b.value() * order { a == b }
+  } by {
+    a.equals_by_value(b)
+  }
 }
 
 proof fn take_out_row(grid: Grid, all: [Size], rest: [Size], at: Int, column: Int, count: Int) {
