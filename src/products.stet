@@ -33,88 +33,14 @@ pub WrongSum is Shown {
   }
 }
 
-// The product of the first `count` factors' values on one class.
-spec fn product_at(grid: Grid, factors: [Size], column: Int, count: Int) -> Int {
-  if not (0 < count <= factors.size) { return 1 }
-  product_at(grid, factors, column, count - 1) * value_at(grid, factors[count - 1], column)
-}
-
-// The product of the values that the first `count` lists give one class.
-spec fn given_at(given: [ClassValues], column: Int, count: Int) -> Int {
-  if not (0 < count <= given.size and 0 <= column < given[count - 1].values.size) { return 1 }
-  given_at(given, column, count - 1) * given[count - 1].values[column].value()
-}
-
-// The sum of the values on one class of the rows before `end`, each taken as often as `counts`
-// says.
-spec fn sum_at(grid: Grid, counts: [Nat], column: Int, end: Int) -> Int {
-  if not (0 < end <= counts.size) { return 0 }
-  term = counts[end - 1].value() * value_at(grid, end - 1, column)
-  sum_at(grid, counts, column, end - 1) + term
-}
-
-spec fn value_at(grid: Grid, row: Int, column: Int) -> Int {
-  is_inside = 0 <= row < grid.rows.size and 0 <= column < grid.rows[row].size
-  if is_inside { grid.rows[row][column].value() } else { 0 }
-}
-
-// The whole product's value on each class.
-spec fn product_of(grid: Grid, factors: [Size], given: [ClassValues]) -> [Int] {
-  range_list(0, grid.rows.size).map(
-    column => product_at(grid, factors, column, factors.size) * given_at(given, column, given.size)
-  )
-}
-
-// What the first `count` classes add to a row's inner product with these values.
-spec fn total_at(grid: Grid, values: [Int], row: Int, count: Int) -> Int {
-  if not (0 < count <= min(values.size, grid.partitions.size)) { return 0 }
-  last = count - 1
-  size = theory.class_size(grid.partitions[last].parts)
-  total_at(grid, values, row, last) + size * values[last] * value_at(grid, row, last)
-}
-
-spec fn are_quotients(counts: [Nat], grid: Grid, values: [Int]) -> Bool {
-  every row, count in counts {
-    count.value() * theory.factorial(grid.degree) == total_at(grid, values, row, values.size)
-  }
-}
-
-spec fn fault_at(grid: Grid, values: [Int], row: Int) -> Fault? {
-  multiplicities.fault_of(total_at(grid, values, row, values.size), theory.factorial(grid.degree))
-}
-
-spec fn has_no_fault_before(grid: Grid, values: [Int], end: Int) -> Bool {
-  every row in 0..end { fault_at(grid, values, row) is none }
-}
-
-spec fn is_first_fault(grid: Grid, values: [Int], shape: Partition, fault: Fault) -> Bool {
-  any row in 0..grid.partitions.size {
-    grid.partitions[row] == shape
-      and fault_at(grid, values, row) == fault
-      and has_no_fault_before(grid, values, row)
-  }
-}
-
-// Whether the shapes are those of the rows at these positions.
-pub spec fn are_shapes_at(shapes: [Partition], grid: Grid, positions: [Size]) -> Bool {
-  positions.size == shapes.size
-    and every i, shape in shapes { grid.partitions.get(positions[i]) == shape }
-}
-
-pub spec fn are_multiplicities(counts: [Nat], grid: Grid, factors: [Partition]) -> Bool {
-  counts.size == grid.partitions.size and every row, target in grid.partitions {
-    theory.is_multiplicity(counts[row].value(), target.parts, factors)
-  }
-}
-
 // Returns how many times each row occurs in the product of the rows at these positions and the
 // given values. It fails if that product isn't a character.
 pub fn decompose(
   characters: CharacterTable,
-  factors: [Size],
+  positions: [Size],
   given: [ClassValues] = [],
 ) -> List<Nat> {
-  require factors.all(factor => factor < characters.grid.rows.size)
+  require positions.all(position => position < characters.grid.rows.size)
   require given.all(list => list.values.size == characters.grid.rows.size)
 
   // A multiplicity is a Nat, so it's whole and not negative. On every class, the rows taken that
@@ -123,19 +49,19 @@ pub fn decompose(
     grid = characters.grid
     result.size == grid.rows.size and every column in 0..grid.rows.size {
       sum_at(grid, result, column, result.size)
-        == product_at(grid, factors, column, factors.size) * given_at(given, column, given.size)
+        == product_at(grid, positions, column, positions.size) * given_at(given, column, given.size)
     }
   }
 
   // Each is the number that `lookups.multiplicity` is proved to give for the same shapes.
   claim every shapes: [Partition] {
-    if succeeds and given.is_empty() and are_shapes_at(shapes, characters.grid, factors) {
+    if succeeds and given.is_empty() and are_shapes_at(shapes, characters.grid, positions) {
       are_multiplicities(result, characters.grid, shapes)
     }
   }
 
   // Each is the row's inner product with the whole product, divided by N!.
-  spec exact = product_of(characters.grid, factors, given)
+  spec exact = product_of(characters.grid, positions, given)
   claim if succeeds { are_quotients(result, characters.grid, exact) }
 
   // A refusal names the first row that has a fault, and only blames values that were given.
@@ -148,41 +74,41 @@ pub fn decompose(
   claim fails NotACharacter(_) or has_no_fault_before(characters.grid, exact, exact.size)
 
   grid = characters.grid
-  product = multiply(grid, factors, given)
+  product = multiply(grid, positions, given)
   counts = multiplicities_in(grid, product, has_given: not given.is_empty())
 
   spec sizes = grid.class_sizes()
   prove every shapes: [Partition] {
-    if given.is_empty() and are_shapes_at(shapes, grid, factors) {
+    if given.is_empty() and are_shapes_at(shapes, grid, positions) {
       are_multiplicities(counts, grid, shapes)
     }
   } by {
-    are_true_multiplicities(counts, grid, sizes, product, factors, shapes)
+    are_true_multiplicities(counts, grid, sizes, product, positions, shapes)
   }
 
   counts
 }
 
-fn multiply(grid: Grid, factors: [Size], given: [ClassValues]) -> List<Integer> {
+fn multiply(grid: Grid, positions: [Size], given: [ClassValues]) -> List<Integer> {
   claim result.size == grid.rows.size
   claim every column, value in result {
     value.value()
-      == product_at(grid, factors, column, factors.size) * given_at(given, column, given.size)
+      == product_at(grid, positions, column, positions.size) * given_at(given, column, given.size)
   }
 
   var product = List.filled(grid.rows.size, Integer.from_int(1))
-  for done, factor in factors {
+  for done, position in positions {
     invariant every column, value in product {
-      value.value() == product_at(grid, factors, column, done)
+      value.value() == product_at(grid, positions, column, done)
     }
 
-    product = arithmetic.pointwise(product, grid.rows[factor])
+    product = arithmetic.pointwise(product, grid.rows[position])
   }
 
   for done, list in given {
     invariant every column, value in product {
       value.value()
-        == product_at(grid, factors, column, factors.size) * given_at(given, column, done)
+        == product_at(grid, positions, column, positions.size) * given_at(given, column, done)
     }
 
     product = arithmetic.pointwise(product, list.values)
@@ -249,4 +175,81 @@ fn add_up(grid: Grid, counts: [Nat], column: Size) -> Integer {
   }
 
   sum
+}
+
+// The rest is the terms that the claims use. None of it is built into the program.
+
+// The product of the values on one class of the rows at the first `count` positions.
+spec fn product_at(grid: Grid, positions: [Size], column: Int, count: Int) -> Int {
+  if not (0 < count <= positions.size) { return 1 }
+  product_at(grid, positions, column, count - 1) * value_at(grid, positions[count - 1], column)
+}
+
+// The product of the values that the first `count` lists give one class.
+spec fn given_at(given: [ClassValues], column: Int, count: Int) -> Int {
+  if not (0 < count <= given.size and 0 <= column < given[count - 1].values.size) { return 1 }
+  given_at(given, column, count - 1) * given[count - 1].values[column].value()
+}
+
+// The sum of the values on one class of the rows before `end`, each taken as often as `counts`
+// says.
+spec fn sum_at(grid: Grid, counts: [Nat], column: Int, end: Int) -> Int {
+  if not (0 < end <= counts.size) { return 0 }
+  term = counts[end - 1].value() * value_at(grid, end - 1, column)
+  sum_at(grid, counts, column, end - 1) + term
+}
+
+spec fn value_at(grid: Grid, row: Int, column: Int) -> Int {
+  is_inside = 0 <= row < grid.rows.size and 0 <= column < grid.rows[row].size
+  if is_inside { grid.rows[row][column].value() } else { 0 }
+}
+
+// The whole product's value on each class.
+spec fn product_of(grid: Grid, positions: [Size], given: [ClassValues]) -> [Int] {
+  range_list(0, grid.rows.size).map(
+    column => product_at(grid, positions, column, positions.size)
+      * given_at(given, column, given.size)
+  )
+}
+
+// What the first `count` classes add to a row's inner product with these values.
+spec fn total_at(grid: Grid, values: [Int], row: Int, count: Int) -> Int {
+  if not (0 < count <= min(values.size, grid.partitions.size)) { return 0 }
+  last = count - 1
+  size = theory.class_size(grid.partitions[last].parts)
+  total_at(grid, values, row, last) + size * values[last] * value_at(grid, row, last)
+}
+
+spec fn are_quotients(counts: [Nat], grid: Grid, values: [Int]) -> Bool {
+  every row, count in counts {
+    count.value() * theory.factorial(grid.degree) == total_at(grid, values, row, values.size)
+  }
+}
+
+spec fn fault_at(grid: Grid, values: [Int], row: Int) -> Fault? {
+  multiplicities.fault_of(total_at(grid, values, row, values.size), theory.factorial(grid.degree))
+}
+
+spec fn has_no_fault_before(grid: Grid, values: [Int], end: Int) -> Bool {
+  every row in 0..end { fault_at(grid, values, row) is none }
+}
+
+spec fn is_first_fault(grid: Grid, values: [Int], shape: Partition, fault: Fault) -> Bool {
+  any row in 0..grid.partitions.size {
+    grid.partitions[row] == shape
+      and fault_at(grid, values, row) == fault
+      and has_no_fault_before(grid, values, row)
+  }
+}
+
+// Whether the shapes are those of the rows at these positions.
+pub spec fn are_shapes_at(shapes: [Partition], grid: Grid, positions: [Size]) -> Bool {
+  positions.size == shapes.size
+    and every i, shape in shapes { grid.partitions.get(positions[i]) == shape }
+}
+
+pub spec fn are_multiplicities(counts: [Nat], grid: Grid, factors: [Partition]) -> Bool {
+  counts.size == grid.partitions.size and every row, target in grid.partitions {
+    theory.is_multiplicity(counts[row].value(), target.parts, factors)
+  }
 }

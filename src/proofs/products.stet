@@ -7,17 +7,17 @@ proof fn are_true_multiplicities(
   grid: Grid,
   sizes: [Integer],
   product: [Integer],
-  factors: [Size],
+  positions: [Size],
   shapes: [Partition],
 ) {
-  require theory.is_table(grid), are_shapes_at(shapes, grid, factors)
+  require theory.is_table(grid), are_shapes_at(shapes, grid, positions)
   require counts.size == grid.rows.size, sizes.size == counts.size, product.size == counts.size
   require every column, cycles in grid.partitions {
     sizes[column].value() == theory.class_size(cycles.parts)
   }
 
   require every column, value in product {
-    value.value() == product_at(grid, factors, column, factors.size)
+    value.value() == product_at(grid, positions, column, positions.size)
   }
 
   require every at, row in grid.rows {
@@ -30,7 +30,7 @@ proof fn are_true_multiplicities(
   prove every column, cycles in grid.partitions {
     product[column].value() == theory.product(shapes, cycles.parts)
   } by {
-    is_true_product(grid, factors, shapes, column, factors.size)
+    is_true_product(grid, positions, shapes, column, positions.size)
   }
 
   prove every row, target in grid.partitions {
@@ -49,17 +49,17 @@ proof fn are_true_multiplicities(
 
 proof fn is_true_product(
   grid: Grid,
-  factors: [Size],
+  positions: [Size],
   shapes: [Partition],
   column: Int,
   count: Int,
 ) {
-  require theory.is_table(grid), are_shapes_at(shapes, grid, factors)
-  require 0 <= column < grid.rows.size, 0 <= count <= factors.size
-  claim product_at(grid, factors, column, count)
+  require theory.is_table(grid), are_shapes_at(shapes, grid, positions)
+  require 0 <= column < grid.rows.size, 0 <= count <= positions.size
+  claim product_at(grid, positions, column, count)
     == theory.product(shapes[..count], grid.partitions[column].parts)
 
-  if count > 0 { is_true_product(grid, factors, shapes, column, count - 1) }
+  if count > 0 { is_true_product(grid, positions, shapes, column, count - 1) }
 }
 
 // The inner product that the code works out is the one that a fault is judged by.
@@ -88,35 +88,36 @@ proof fn is_total(
 // decomposition, wherever the row and the list stand among the other factors.
 pub proof fn own_values_stand_for_the_row(
   characters: CharacterTable,
-  factors: [Size],
+  positions: [Size],
   given: [ClassValues],
-  fewer_factors: [Size],
+  fewer_positions: [Size],
   more_given: [ClassValues],
   row_at: Int,
   list_at: Int,
 ) {
-  require every factor in factors { factor < characters.grid.rows.size }
+  require every position in positions { position < characters.grid.rows.size }
   require every list in more_given { list.values.size == characters.grid.rows.size }
-  require 0 <= row_at < factors.size, fewer_factors == factors[..row_at] + factors[row_at + 1..]
+  require 0 <= row_at < positions.size,
+    fewer_positions == positions[..row_at] + positions[row_at + 1..]
   require 0 <= list_at < more_given.size, given == more_given[..list_at] + more_given[list_at + 1..]
-  require more_given[list_at].values == characters.grid.rows[factors[row_at]]
-  claim if multiply(characters.grid, factors, given) returns by_name {
-    if multiply(characters.grid, fewer_factors, more_given) returns by_values {
+  require more_given[list_at].values == characters.grid.rows[positions[row_at]]
+  claim if multiply(characters.grid, positions, given) returns by_name {
+    if multiply(characters.grid, fewer_positions, more_given) returns by_values {
       by_values == by_name
     }
   }
 
-  claim if decompose(characters, factors, given) returns by_name {
-    if decompose(characters, fewer_factors, more_given) returns by_values { by_values == by_name }
+  claim if decompose(characters, positions, given) returns by_name {
+    if decompose(characters, fewer_positions, more_given) returns by_values { by_values == by_name }
   }
 
   grid = characters.grid
   prove every column in 0..grid.rows.size {
-    product_at(grid, fewer_factors, column, fewer_factors.size)
+    product_at(grid, fewer_positions, column, fewer_positions.size)
         * given_at(more_given, column, more_given.size)
-      == product_at(grid, factors, column, factors.size) * given_at(given, column, given.size)
+      == product_at(grid, positions, column, positions.size) * given_at(given, column, given.size)
   } by {
-    take_out_row(grid, factors, fewer_factors, row_at, column, fewer_factors.size)
+    take_out_row(grid, positions, fewer_positions, row_at, column, fewer_positions.size)
     take_out_list(more_given, given, list_at, column, given.size)
   }
 
@@ -127,7 +128,7 @@ pub proof fn own_values_stand_for_the_row(
   }
 
   // The two products are the same, and only one number times N! gives each inner product.
-  prove product_of(grid, fewer_factors, more_given) == product_of(grid, factors, given)
+  prove product_of(grid, fewer_positions, more_given) == product_of(grid, positions, given)
   order = theory.factorial(grid.degree)
   prove every a: Nat, b: Nat {
     if a.value() * order == b.value() * order { a == b }
