@@ -129,20 +129,14 @@ fn show_overflows(degree: Degree, print: fn([u8]) fails io.Error) {
 }
 
 fn show_product(asked: Product, print: fn([u8]) fails io.Error) {
-  // What's printed is the decomposition of just the rows that were named and the values given.
-  claim before reports.print_decomposition(shown, multiplicities, _) {
-    any products.decompose(used, positions, given) returned found {
-      used == shown
-        and found == multiplicities
-        and given == asked.given
-        and positions.size == asked.factors.size
-        and every i, factor in asked.factors { shown.grid.partitions.get(positions[i]) == factor }
-    }
-  }
-
-  // A refusal is about the same product.
+  // What's decomposed, or refused, is the product of just the rows named and the values given.
   claim before products.decompose(used, positions, given) {
     given == asked.given and products.are_shapes_at(asked.factors, used.grid, positions)
+  }
+
+  // What's printed is that decomposition, with the same table.
+  claim before reports.print_decomposition(shown, multiplicities, _) {
+    any products.decompose(used, _, _) returned found { used == shown and found == multiplicities }
   }
 
   // Each multiplicity is the one that `multiplicity` would print.
@@ -155,10 +149,11 @@ fn show_product(asked: Product, print: fn([u8]) fails io.Error) {
   claim if succeeds { reports.print_decomposition returned _ }
 
   characters = CharacterTable.of_degree(asked.factors[0].degree())
-  rows = asked.factors.map(
+  positions = asked.factors.map(
     shape => Size(characters.grid.partitions.find(shape) else panic("every partition is listed"))
   )
-  reports.print_decomposition(characters, products.decompose(characters, rows, asked.given), print)
+  counts = products.decompose(characters, positions, asked.given)
+  reports.print_decomposition(characters, counts, print)
 }
 
 fn main() -> u8 {
