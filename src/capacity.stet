@@ -9,32 +9,32 @@ import ./partition { Degree }
 // one table and 119 in both. From 40 to 70, it took at least 347 in a row and 288 in a column,
 // where each has a partition beside it. These figures are a little lower, so as not to refuse what
 // would fit. There's an entry for each partition along each axis.
-pub table Tables | axes: Size | least_bytes_per_entry: u64 | description: LogLine {
-  one            | 2          | 64                         | "the table"
-  both           | 2          | 112                        | "the old and the exact table"
-  row            | 1          | 320                        | "a row"
-  column         | 1          | 256                        | "a column"
+pub table Contents | axes: Size | least_bytes_per_entry: u64 | description: LogLine {
+  one_table        | 2          | 64                         | "the table"
+  both_tables      | 2          | 112                        | "the old and the exact table"
+  row              | 1          | 320                        | "a row"
+  column           | 1          | 256                        | "a column"
 }
 
-pub data TooLarge { degree: Degree, tables: Tables }
+pub data TooLarge { degree: Degree, contents: Contents }
 
 pub TooLarge is Shown {
   fn text(self) -> LogLine {
-    "{@tables.description} of {@degree} wouldn't fit in this machine's memory"
+    "{@contents.description} of {@degree} wouldn't fit in this machine's memory"
   }
 }
 
-pub fn check_room(degree: Degree, tables: Tables) {
-  if runtime.read(:memory_limit) is some(limit) and not could_fit(degree, tables, u64(limit)) {
-    fail TooLarge { degree, tables }
+pub fn check_room(degree: Degree, contents: Contents) {
+  if runtime.read(:memory_limit) is some(limit) and not could_fit(degree, contents, u64(limit)) {
+    fail TooLarge { degree, contents }
   }
 }
 
 // It works up from the small tables, because even counting a huge one's rows is slow.
-fn could_fit(degree: Degree, tables: Tables, bytes: u64) -> Bool {
-  most_entries = Nat.from_u64(bytes / tables.least_bytes_per_entry)
+fn could_fit(degree: Degree, contents: Contents, bytes: u64) -> Bool {
+  most_entries = Nat.from_u64(bytes / contents.least_bytes_per_entry)
   for size in 0..=degree {
-    if listing.count(size).pow(tables.axes).compare(most_entries) > 0 { return false }
+    if listing.count(size).pow(contents.axes).compare(most_entries) > 0 { return false }
   }
 
   true

@@ -121,7 +121,7 @@ fn show_overflows(degree: Degree, print: fn([u8]) fails io.Error) {
   claim if succeeds { reports.print_differences returned _ }
 
   // Otherwise the old table would run out of room only after the exact one's slow check.
-  capacity.check_room(degree, :both)
+  capacity.check_room(degree, :both_tables)
 
   characters = CharacterTable.of_degree(degree)
   differences = overflows.locate(characters, old_table.calculate(degree))

@@ -19,7 +19,7 @@ import ./theory
 pub fn calculate(degree: Degree) -> Grid {
   claim if succeeds { result.degree == degree and theory.is_table(result) }
 
-  capacity.check_room(degree, :one)
+  capacity.check_room(degree, :one_table)
 
   var listings = List<List<Partition>>()
   for size in 0..=degree {

@@ -28,7 +28,7 @@ pub fn calculate(degree: Degree) -> Grid {
     }
   }
 
-  capacity.check_room(degree, :one)
+  capacity.check_room(degree, :one_table)
 
   partitions = listing.list(degree)
   var columns = List<List<Integer>>()
