@@ -1,5 +1,8 @@
-// Parts of a table that are found without the rest of it. With no whole table to check, each is
-// checked as far as it can be on its own.
+// Parts of a table that are found without the rest of it. With no whole table to check, a row, a
+// column or a multiplicity is checked as far as it can be on its own. A single value has no check,
+// and rests on the proofs alone.
+part proofs/lookups
+
 import big { Integer, Nat }
 import parallel
 import ./arithmetic
@@ -46,27 +49,6 @@ pub fn value(shape: Partition, cycles: Partition) -> Integer {
   // On the identity, the rule would visit every diagram that fits inside the shape.
   if cycles.is_identity() { return formulas.hook_dimension(shape) }
   combinations.value(shape, cycles)
-}
-
-// A value is the one that the whole table has. On the identity, that's because a table's dimensions
-// have been checked against the same formula.
-pub proof fn value_is_the_tables(characters: CharacterTable, row: Size, column: Size) {
-  require row < characters.grid.rows.size, column < characters.grid.rows.size
-
-  spec grid = characters.grid
-  claim if value(grid.partitions[row], grid.partitions[column]) returns found {
-    found.value() == grid.rows[row][column].value()
-  }
-
-  last = grid.partitions.size - 1
-  if grid.partitions[column].is_identity() {
-    enumeration.has_each_once([], grid.degree)
-    prove grid.partitions[column].parts.size == grid.degree
-    prove grid.partitions[last].parts.size == grid.degree
-    prove grid.partitions[column].parts == grid.partitions[last].parts
-    prove column == last
-    prove grid.dimension(row) == formulas.hook_dimension(grid.partitions[row])
-  }
 }
 
 fn check_dimension(shape: Partition, dimension: Integer) {
