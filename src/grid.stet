@@ -12,7 +12,7 @@ fn is_square(rows: [List<Integer>], size: Size) -> Bool {
 }
 
 fn ends_with_identity(partitions: [Partition]) -> Bool {
-  partitions.last() is some(last) and last.parts.all(part => part == 1)
+  partitions.last() is some(last) and last.is_identity()
 }
 
 pub fn Grid.from_columns(

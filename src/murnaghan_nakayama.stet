@@ -94,21 +94,16 @@ type Rule { terms: Map<(Int, Int), List<List<Term>>> }
 fn Rule.new(listings: [List<Partition>]) -> Rule {
   proved require every size, shapes in listings { listing.is_listing(shapes, size) }
 
-  var positions = Map<Partition, Size>(), terms = Map<(Int, Int), List<List<Term>>>()
+  positions = listings.map(shapes => positions_in(shapes))
+  var terms = Map<(Int, Int), List<List<Term>>>()
   for size, shapes in listings {
-    invariant are_positions(positions)
     invariant every key, found in terms { are_terms_of_all(found, key.0, key.1) }
-
-    for position, shape in shapes {
-      invariant are_positions(positions)
-
-      positions[shape] = position
-    }
 
     for length in 1..=size {
       invariant every key, found in terms { are_terms_of_all(found, key.0, key.1) }
 
-      terms[(size, length)] = parallel.map(shapes, shape => terms_of(shape, length, positions))
+      smaller = positions[size - length]
+      terms[(size, length)] = parallel.map(shapes, shape => terms_of(shape, length, smaller))
     }
   }
 
