@@ -1,14 +1,12 @@
-fn of_ints(values: [Int]) -> ClassValues {
-  ClassValues { values: values.map(value => Integer.from_int(value)) }
-}
+import ./samples { given_values }
 
 test "values are read in the order that they're written" {
-  expect ClassValues.read("-1,0,-12,1,3") == of_ints([-1, 0, -12, 1, 3])
-  expect ClassValues.read("7") == of_ints([7])
+  expect ClassValues.read("-1,0,-12,1,3") == given_values([-1, 0, -12, 1, 3])
+  expect ClassValues.read("7") == given_values([7])
 }
 
 test "leading zeros and a minus sign on zero change nothing" {
-  expect ClassValues.read("010,-007,00,-0") == of_ints([10, -7, 0, 0])
+  expect ClassValues.read("010,-007,00,-0") == given_values([10, -7, 0, 0])
 }
 
 test "a value may have any number of digits" {
@@ -25,7 +23,7 @@ test "what isn't an integer is refused, wherever it stands" {
 }
 
 test "values read back as they were written" (first: Int, rest: List<Int>) {
-  given = of_ints([first] + rest)
+  given = given_values([first] + rest)
   expect ClassValues.read("{given}") == given
 }
 

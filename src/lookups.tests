@@ -1,4 +1,5 @@
 import ./products
+import ./samples { integers }
 
 test "a dimension that isn't the hook length formula's is withheld" {
   shape = Partition { parts: [3, 2] }
@@ -6,7 +7,7 @@ test "a dimension that isn't the hook length formula's is withheld" {
   expect check_dimension(shape, Integer.from_int(each(-5, 0, 4, 6))) fails :wrong_dimension
 }
 
-test "each value is the whole table's" {
+test "each value is the whole table's, with the hook length formula on the identity" {
   grid = murnaghan_nakayama.calculate(each(0..=10))
   for row, shape in grid.partitions {
     for column, cycles in grid.partitions { expect value(shape, cycles) == grid.rows[row][column] }
@@ -31,8 +32,6 @@ test "each column is the whole table's" {
     expect column.dimensions == grid.rows.map(row => row[row.size - 1])
   }
 }
-
-fn integers(values: [Int]) -> List<Integer> { values.map(value => Integer.from_int(value)) }
 
 // The true row is -1, 0, 2.
 test "a wrong row is withheld by the check that it fails" {

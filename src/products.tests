@@ -1,5 +1,6 @@
 import ./murnaghan_nakayama
 import ./partition { Partition }
+import ./samples { given_values, integers }
 
 // The shapes that are left when one corner of the diagram is removed.
 fn without_a_corner(shape: Partition) -> List<List<Int>> {
@@ -50,8 +51,6 @@ test "a multiplicity may be wider than 128 bits" {
     == "[{outer}, {middle}, {outer}]"
 }
 
-fn integers(values: [Int]) -> List<Integer> { values.map(value => Integer.from_int(value)) }
-
 test "values that aren't a character are refused" {
   grid = murnaghan_nakayama.calculate(3)
   expect multiplicities_in(grid, integers([0, 0, 1]), has_given: true) fails NotACharacter {
@@ -77,8 +76,6 @@ test "whole multiplicities from a wrong table are refused, if they don't add up"
   repeated = Grid { ..grid, rows: [integers([1, 1]), integers([1, 1])] }
   expect multiplicities_in(repeated, integers([1, 1]), has_given: true) fails WrongSum {}
 }
-
-fn list_of(values: [Int]) -> ClassValues { ClassValues { values: integers(values) } }
 
 test "a row's own values give the same as the row" {
   characters = CharacterTable.of_degree(each(0..=6))
@@ -108,14 +105,14 @@ test "a sum of rows is taken apart again, unless one is subtracted" (counts: [Co
 // The row 2,1 is -1, 0, 2, so it hides the middle value.
 test "only the whole product has to be a character" {
   characters = CharacterTable.of_degree(3)
-  expect decompose(characters, [0], [list_of([1, 8, 1])]) fails NotACharacter {
+  expect decompose(characters, [0], [given_values([1, 8, 1])]) fails NotACharacter {
     fault: :fractional,
     ..,
   }
 
-  expect "{decompose(characters, [1], [list_of([1, 8, 1])])}" == "[0, 1, 0]"
+  expect "{decompose(characters, [1], [given_values([1, 8, 1])])}" == "[0, 1, 0]"
 
-  negated = list_of([-1, -1, -1])
+  negated = given_values([-1, -1, -1])
   expect decompose(characters, [1], [negated]) fails NotACharacter { fault: :negative, .. }
   expect "{decompose(characters, [1], [negated, negated])}" == "[0, 1, 0]"
 }
