@@ -5,24 +5,9 @@ An argument is the size of the rows, columns and multiplicities to try, from 40 
 """
 import functools
 import math
-import os
-import subprocess
 import sys
 
-
-def run(*arguments):
-    output = subprocess.check_output([os.environ["PROGRAM"], *arguments], text=True)
-    return [line.split() for line in output.splitlines()]
-
-
-def number(*arguments):
-    [[answer]] = run(*arguments)
-    return int(answer)
-
-
-def parts_of(name):
-    runs = (piece.partition("^") for piece in name.split(","))
-    return [int(part) for part, _, count in runs for _ in range(int(count or 1))]
+from chartab import cells, number, parts_of
 
 
 def model(shape, cycles):
@@ -63,13 +48,13 @@ def check_wide_value():
 
 
 def looked_up(command, name, listing):
-    _, *lines = run(command, name)
+    _, *lines = cells(command, name)
     assert [label for label, _, _ in lines] == listing
     return [int(value) for _, value, _ in lines], [int(last) for _, _, last in lines]
 
 
 def check_lookups(n):
-    listing = [name for [name] in run("partitions", str(n))]
+    listing = [name for [name] in cells("partitions", str(n))]
     shape, other, swap = f"{n - 29},8,6,4,3,2^2,1^4", f"{n - 16},5,4,3,2,1^2", f"2,1^{n - 2}"
 
     # Frobenius's formula gives the whole column of a swap.

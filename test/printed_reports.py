@@ -1,13 +1,8 @@
 #!/usr/bin/env python3
 """Works out what the built program, $PROGRAM, should print for check and for huge products."""
 import math
-import os
-import subprocess
-import sys
 
-
-def run(*arguments):
-    return subprocess.check_output([os.environ["PROGRAM"], *arguments], text=True).splitlines()
+from chartab import cells, output
 
 
 def summary(version, what, wrong, total, place):
@@ -32,20 +27,18 @@ def audit(version, rows, exact_rows, sizes, order):
 
 # The old module's values are the exact ones in 16 bits, as the overflow reports show.
 for n in range(13, 18):
-    _, (_, *sizes), *lines = (line.split() for line in run("table", str(n)))
+    _, (_, *sizes), *lines = cells("table", str(n))
     sizes = [int(size) for size in sizes]
     exact = {shape: [int(entry) for entry in entries] for shape, *entries in lines}
     old = {shape: [(x + 32768) % 65536 - 32768 for x in row] for shape, row in exact.items()}
     order = math.factorial(n)
     expected = audit("old", old, exact, sizes, order) + audit("exact", exact, exact, sizes, order)
-    assert run("check", str(n)) == expected, n
+    assert output("check", str(n)).splitlines() == expected, n
 
 # The row 2,1 is -1, 0, 2. These multiplicities have over 6,000 digits, and all must be printed.
-if hasattr(sys, "set_int_max_str_digits"):
-    sys.set_int_max_str_digits(0)
 power = 20_000
 outer, middle = str((2**power + 2) // 6), str((2**power - 1) // 3)
-assert [line.split() for line in run("product", *["2,1"] * power)[1:]] == [
+assert cells("product", *["2,1"] * power)[1:] == [
     ["3", outer, "1"],
     ["2,1", middle, "2"],
     ["1^3", outer, "1"],
@@ -55,11 +48,11 @@ assert [line.split() for line in run("product", *["2,1"] * power)[1:]] == [
 # Any values that are multiples of 6 and small beside the identity's make a character of 3.
 cycle, swap, identity = -6 * 7**6_000, 6 * 11**5_000, 6 * 3**240_000
 given = f"{cycle},{swap},{identity}"
-assert [line.split() for line in run("product", "3", "--values", given)[1:]] == [
+assert cells("product", "3", "--values", given)[1:] == [
     ["3", str((2 * cycle + 3 * swap + identity) // 6), "1"],
     ["2,1", str((identity - cycle) // 3), "2"],
     ["1^3", str((2 * cycle - 3 * swap + identity) // 6), "1"],
 ]
 
 # Thousands of lists give the same as naming their row that often.
-assert run("product", "3", *["--values", "-1,0,2"] * power) == run("product", *["2,1"] * power)
+assert output("product", "3", *["--values", "-1,0,2"] * power) == output("product", *["2,1"] * power)

@@ -5,14 +5,9 @@ integers. Any arguments are the sizes to try, from 23 up.
 At 23 the group's order needs 75 bits, and many classes besides the identity overflow a short.
 """
 import math
-import os
-import subprocess
 import sys
 
-
-def run(*arguments):
-    output = subprocess.check_output([os.environ["PROGRAM"], *arguments], text=True)
-    return [line.split() for line in output.splitlines()]
+from chartab import cells, parts_of
 
 
 def dot(a, b):
@@ -21,11 +16,6 @@ def dot(a, b):
 
 def wrapped(value):
     return (value + 32768) % 65536 - 32768
-
-
-def parts_of(name):
-    runs = (piece.partition("^") for piece in name.split(","))
-    return [int(part) for part, _, count in runs for _ in range(int(count or 1))]
 
 
 def partitions(total, largest):
@@ -48,7 +38,7 @@ def hook_values(cycles):
 
 
 def checked_table(n):
-    (_, *classes), (_, *sizes), *lines = run("table", str(n))
+    (_, *classes), (_, *sizes), *lines = cells("table", str(n))
     rows = {shape: [int(entry) for entry in entries] for shape, *entries in lines}
     assert [parts_of(name) for name in classes] == partitions(n, n) and list(rows) == classes
 
@@ -82,14 +72,14 @@ def check_overflows(n, classes, rows):
         for cycles, entry in zip(classes, row)
         if entry != wrapped(entry)
     ]
-    summary, _, *lines = run("overflows", str(n))
+    summary, _, *lines = cells("overflows", str(n))
     assert " ".join(summary) == f"old entries: {len(expected)} of {len(classes) ** 2} wrong"
     assert lines == expected
 
 
 def check_product(n, classes, rows):
     factors = [f"{n - 16},5,4,3,2,1^2", f"{n - 15},6,4,3,2", f"{n - 11},1^11"]
-    terms = run("product", *factors)[1:]
+    terms = cells("product", *factors)[1:]
     multiplicities = [int(multiplicity) for _, multiplicity, _ in terms]
     assert min(multiplicities) > 0
     assert all(int(dimension) == rows[shape][-1] for shape, _, dimension in terms)
@@ -103,7 +93,7 @@ def check_product(n, classes, rows):
 def check_given_values(n, classes, rows):
     cycle_lists = [parts_of(cycles) for cycles in classes]
     pairs = [math.comb(cycles.count(1), 2) + cycles.count(2) for cycles in cycle_lists]
-    terms = run("product", str(n), "--values", ",".join(map(str, pairs)))[1:]
+    terms = cells("product", str(n), "--values", ",".join(map(str, pairs)))[1:]
     shapes = [f"{n}", f"{n - 1},1", f"{n - 2},2"]
     assert terms == [[shape, "1", str(rows[shape][-1])] for shape in shapes]
 

@@ -2,13 +2,10 @@
 """Checks that the built program, $PROGRAM, is quick to give the values that README.md says it is."""
 import itertools
 import math
-import os
 import random
 import resource
-import subprocess
-import sys
 
-sys.set_int_max_str_digits(0)
+from chartab import name_of, number
 
 # Processor time, which a busy machine doesn't add to. The slowest case needs about a tenth of it.
 MAX_SECONDS = 20
@@ -18,13 +15,8 @@ def limit_time():
     resource.setrlimit(resource.RLIMIT_CPU, (MAX_SECONDS, MAX_SECONDS))
 
 
-def name_of(parts):
-    return ",".join(f"{part}^{len(list(run))}" for part, run in itertools.groupby(parts))
-
-
 def value(shape, cycles):
-    command = [os.environ["PROGRAM"], "value", name_of(shape), name_of(cycles)]
-    return int(subprocess.check_output(command, preexec_fn=limit_time))
+    return number("value", name_of(shape), name_of(cycles), preexec_fn=limit_time)
 
 
 def transpose(shape):
