@@ -100,8 +100,6 @@ fn Rule.new(listings: [List<Partition>]) -> Rule {
     invariant every key, found in terms { are_terms_of_all(found, key.0, key.1) }
 
     for length in 1..=size {
-      invariant every key, found in terms { are_terms_of_all(found, key.0, key.1) }
-
       smaller = positions[size - length]
       terms[(size, length)] = parallel.map(shapes, shape => terms_of(shape, length, smaller))
     }

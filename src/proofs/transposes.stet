@@ -71,7 +71,6 @@ proof fn undoes_itself(shape: [Int]) {
   claim transposed(transposed(shape)) == shape
 
   twice = transposed(transposed(shape))
-  same_line_twice(shape, twice.size)
   prove every at in 0..shape.size { twice[at] == shape[at] } by { same_line_twice(shape, at) }
 }
 
