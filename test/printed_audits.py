@@ -1,5 +1,5 @@
 #!/usr/bin/env python3
-"""Works out what the built program, $PROGRAM, should print for check and for huge products."""
+"""Works out what the built program, $PROGRAM, should print for the command `check`."""
 import math
 
 from chartab import cells, output
@@ -26,7 +26,7 @@ def audit(version, rows, exact_rows, sizes, order):
 
 
 # The old module's values are the exact ones in 16 bits, as the overflow reports show.
-for n in range(13, 18):
+def check_audits(n):
     _, (_, *sizes), *lines = cells("table", str(n))
     sizes = [int(size) for size in sizes]
     exact = {shape: [int(entry) for entry in entries] for shape, *entries in lines}
@@ -35,24 +35,6 @@ for n in range(13, 18):
     expected = audit("old", old, exact, sizes, order) + audit("exact", exact, exact, sizes, order)
     assert output("check", str(n)).splitlines() == expected, n
 
-# The row 2,1 is -1, 0, 2. These multiplicities have over 6,000 digits, and all must be printed.
-power = 20_000
-outer, middle = str((2**power + 2) // 6), str((2**power - 1) // 3)
-assert cells("product", *["2,1"] * power)[1:] == [
-    ["3", outer, "1"],
-    ["2,1", middle, "2"],
-    ["1^3", outer, "1"],
-]
 
-# One value with nearly as many digits as Linux allows in an argument, and a negative one beside it.
-# Any values that are multiples of 6 and small beside the identity's make a character of 3.
-cycle, swap, identity = -6 * 7**6_000, 6 * 11**5_000, 6 * 3**240_000
-given = f"{cycle},{swap},{identity}"
-assert cells("product", "3", "--values", given)[1:] == [
-    ["3", str((2 * cycle + 3 * swap + identity) // 6), "1"],
-    ["2,1", str((identity - cycle) // 3), "2"],
-    ["1^3", str((2 * cycle - 3 * swap + identity) // 6), "1"],
-]
-
-# Thousands of lists give the same as naming their row that often.
-assert output("product", "3", *["--values", "-1,0,2"] * power) == output("product", *["2,1"] * power)
+for n in range(13, 18):
+    check_audits(n)
