@@ -29,14 +29,10 @@ def model(shape, cycles):
     return value(frozenset(part + i for i, part in enumerate(parts_of(shape)[::-1])), 0)
 
 
-# These are known without strips or the hook length formula.
+# These try the rule on long rows, and are known without strips. Large dimensions come from the hook
+# length formula instead, and are in quick_values.py.
 def check_thin_values():
-    assert number("value", "32765,2", "1^32767") == 32767 * 32764 // 2
-    assert number("value", "2^2,1^4996", "1^5000") == 5000 * 4997 // 2
-    assert number("value", "500,500", "1^1000") == math.comb(1000, 500) // 501
     assert number("value", "1^32767", "2,1^32765") == -1
-
-    # The identity's values don't come from the rule, so these try it at the same sizes.
     assert number("value", "32765,2", "2,1^32765") == 32765 * 32762 // 2 + 1
     assert number("value", "2^2,1^4996", "2,1^4998") == -(4998 * 4995 // 2 + 1)
     assert number("value", "500,500", "2,1^998") * 999 == math.comb(1000, 500) // 501 * 498

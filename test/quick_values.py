@@ -40,6 +40,9 @@ def expect_dimension(shape, expected):
 
 
 def check_known_dimensions():
+    expect_dimension([32765, 2], 32767 * 32764 // 2)
+    expect_dimension([2] * 2 + [1] * 4996, 5000 * 4997 // 2)
+    expect_dimension([500] * 2, math.comb(1000, 500) // 501)
     expect_dimension([250] * 4, dimension([250] * 4))
     expect_dimension([16383] * 2, math.comb(32766, 16383) // 16384)
     expect_dimension([3000] + [1] * 3000, math.comb(5999, 3000))
