@@ -1,5 +1,5 @@
-// The ways that tests run the real main and the real C code, and the tests of what all the commands
-// share. Each command's own tests are in commands/.
+// Helpers that run the real main and the real C code, and the tests of how main ends a command.
+// What each command prints or refuses is tested in commands/.
 import system { FakeEnv, FakeLog, FakeStdout }
 import server/scenarios { CommandResult, run_command, start_command }
 

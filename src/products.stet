@@ -177,7 +177,7 @@ fn add_up(grid: Grid, counts: [Nat], column: Size) -> Integer {
   sum
 }
 
-// The rest is the terms that the claims use. None of it is built into the program.
+// The rest of this file defines terms for the claims. None of it is built into the program.
 
 // The product of the values on one class of the rows at the first `count` positions.
 spec fn product_at(grid: Grid, positions: [Size], column: Int, count: Int) -> Int {
