@@ -21,23 +21,13 @@ None.
 10. A wrong command line prints nothing on standard output, and exits with 2.
 
 ## Other rules
-- The old module's "short integers" have 16 bits, from -32,768 to 32,767.
-- N may be from 0 to 32,767, which is what the old listing's shorts hold. The one partition of 0 is
-  written `0`.
-- A command is refused at once if its tables clearly can't fit in memory, even for a product of two
-  simple rows. `overflows` holds two, so it's refused sooner. `row`, `column` and `multiplicity` are
-  refused if even one row or column clearly can't fit. A size that might fit is started with no
-  warning, so the last few that are accepted may still run out of memory.
-- The memory that counts is the machine's or its container's, unless STET_MEMORY gives another
-  amount, as in `STET_MEMORY=32G`.
+- The one partition of 0 is written `0`.
 - `partitions` prints as it goes. If the C listing turns out to be wrong, it stops with exit code 1,
   after the lines that it has printed.
-- Faults in the old table are findings, so `check` and `overflows` still exit with 0.
 - `check` counts each pair of rows once, and includes each row with itself.
 - An overflow is an entry whose final value is wrong. A sum that wraps and then wraps back isn't one.
   A wrong entry that wrapping doesn't account for is listed as `unexplained`.
 - The number of wraps is a net count, and is negative for a value that ran off the bottom.
-- `product` takes one row or more, all of the same N, and leaves out rows whose multiplicity is 0.
 - Only the whole product has to be a character. A list of `--values` needn't be one by itself.
 - A value may have leading zeros, and `-0` is 0. A `+` makes the list malformed.
 - A list of the wrong length exits with 2 even if its table would be refused for its size.
